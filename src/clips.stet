@@ -1,0 +1,12 @@
+// A clip is a line of description, and the few facts about it that viewers react to.
+
+// The state of the thing that a story is about, such as a cake.
+pub type State = whole | ruined
+
+pub type Subject = thing(State) | face(name: Text, looks_guilty: Bool) | scenery
+
+// A clip keeps its letter wherever it's moved, so that comments can point to it.
+pub data Clip { letter: Char, caption: Text, subject: Subject, is_dull: Bool = false }
+
+// Spells out an order, as in "BCDA".
+pub fn letters(clips: [Clip]) -> Text { clips.map(clip => "{clip.letter}").join("") }
