@@ -8,5 +8,10 @@ pub type Subject = thing(State) | face(name: Text, looks_guilty: Bool) | scenery
 // A clip keeps its letter wherever it's moved, so that comments can point to it.
 pub data Clip { letter: Char, caption: Text, subject: Subject, is_dull: Bool = false }
 
+// Returns who is in the clip, if anyone is.
+pub fn Clip.face(self) -> Text? {
+  if @subject is :face(name, _) { name } else { none }
+}
+
 // Spells out an order, as in "BCDA".
 pub fn letters(clips: [Clip]) -> Text { clips.map(clip => "{clip.letter}").join("") }
