@@ -3,6 +3,10 @@
 // The state of the thing that a story is about, such as a cake.
 pub type State = whole | ruined
 
+pub fn State.opposite(self) -> State {
+  if self is :whole { :ruined } else { :whole }
+}
+
 pub type Subject = thing(State) | face(name: Text, looks_guilty: Bool) | scenery
 
 // A clip keeps its letter wherever it's moved, so that comments can point to it.
@@ -11,6 +15,11 @@ pub data Clip { letter: Char, caption: Text, subject: Subject, is_dull: Bool = f
 // Returns who is in the clip, if anyone is.
 pub fn Clip.face(self) -> Text? {
   if @subject is :face(name, _) { name } else { none }
+}
+
+// Returns the state that the clip shows the thing in, if it shows the thing.
+pub fn Clip.state(self) -> State? {
+  if @subject is :thing(state) { state } else { none }
 }
 
 // Spells out an order, as in "BCDA".
