@@ -19,3 +19,18 @@ pub fn video(words: Str) -> List<Clip> {
 
   made
 }
+
+// With so few subjects, generated videos often repeat one.
+pub type Word = whole | ruined | scenery | dog | cat | child
+pub data Shot { word: Word, looks_guilty: Bool, is_dull: Bool }
+
+// Makes a video of as many of the shots as there are letters for.
+pub fn video_of(shots: [Shot]) -> List<Clip> {
+  words = shots.first_items(26).map(shot => {
+    look = if shot.looks_guilty { "!" } else { "" }
+    pace = if shot.is_dull { "~" } else { "" }
+    "{shot.word.name}{look}{pace}"
+  })
+
+  video(words.join(" "))
+}
