@@ -24,3 +24,17 @@ pub fn Clip.state(self) -> State? {
 
 // Spells out an order, as in "BCDA".
 pub fn letters(clips: [Clip]) -> Text { clips.map(clip => "{clip.letter}").join("") }
+
+pub fn every_order(clips: [Clip]) -> List<List<Clip>> {
+  var orders: List<List<Clip>> = [[]]
+  for clip in clips {
+    var longer = List<List<Clip>>()
+    for order in orders {
+      for place in 0..=order.size { longer.push(order[..place] + [clip] + order[place..]) }
+    }
+
+    orders = longer
+  }
+
+  orders
+}

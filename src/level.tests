@@ -1,0 +1,26 @@
+import ./clips { every_order, letters }
+import ./samples { video }
+
+fn two_minds() -> Level {
+  audience = [Viewer { name: "Ann", hunch: :last_face }, Viewer { name: "Bob", hunch: :first_face }]
+  Level.new("Two minds", "", :cake, video("dog! whole ruined child"), audience, "DBCA")
+}
+
+test "the goals are what the audience makes of the answer" {
+  level = two_minds()
+  expect letters(level.answer) == "DBCA"
+  expect level.goals.map(goal => goal.belief) == [:made(:ruined, "dog"), :made(:ruined, "child")]
+}
+
+test "every order with the right beliefs wins, and no other" {
+  level = two_minds()
+  winners = every_order(level.clips).filter(order => level.is_won_by(order))
+
+  // The cake comes before the plate, and the child before the dog.
+  expect winners.map(letters).sorted() == ["BCDA", "BDAC", "BDCA", "DABC", "DBAC", "DBCA"]
+  expect level.odds() == Odds { winning: 6, total: 24 }
+}
+
+test "no order is tried twice" {
+  expect Set.of(every_order(video("a b c d e")).map(letters)).size == 120
+}
