@@ -1,16 +1,26 @@
 // The state of the whole game. This module knows nothing about the screen.
-import ./clips { Clip }
-import ./cut { Cut }
+import ./campaign
+import ./cut { Move }
+import ./round { Round }
 
-pub data App { cut: Cut }
+// Each level keeps its own round, so the player can leave one and come back to it.
+pub type App { pub readonly rounds: List<Round>, pub readonly current: Size = 0 }
+  claim @current < @rounds.size
 
 pub fn App.new() -> App {
-  App {
-    cut: Cut.new([
-      Clip { letter: 'A', caption: "A dog looks guilty.", subject: :face("the dog", true) },
-      Clip { letter: 'B', caption: "A cake stands whole.", subject: :thing(:whole) },
-      Clip { letter: 'C', caption: "A plate lies empty.", subject: :thing(:ruined) },
-      Clip { letter: 'D', caption: "A child licks a spoon.", subject: :face("the child", false) },
-    ]),
-  }
+  App { rounds: campaign.levels().map(level => Round.new(level)) }
+}
+
+pub fn App.round(self) -> read Round { @rounds[@current] }
+
+pub fn App.move(edit self, move: Move) { @rounds[@current].move(move) }
+
+pub fn App.screen(edit self) { @rounds[@current].screen() }
+
+pub fn App.next_level(edit self) {
+  if @current + 1 < @rounds.size { @current += 1 }
+}
+
+pub fn App.previous_level(edit self) {
+  if @current > 0 { @current -= 1 }
 }

@@ -7,12 +7,12 @@ import ./cut { Cut, Move }
 // This runs again after every key or timer, so change the state only inside a handler, such as
 // `if ui.is_pressed(…)` or `if ui.every(…)`.
 pub fn show(edit app: App) {
-  for place, clip in app.cut.clips {
-    style = Style { reverse: place == app.cut.cursor }
+  for place, clip in app.round().cut.clips {
+    style = Style { reverse: place == app.round().cut.cursor }
     ui.label("{place + 1} [{clip.letter}] {clip.caption}", style: style)
   }
 
-  if pressed_move(app.cut) is some(move) { app.cut.apply(move) }
+  if pressed_move(app.round().cut) is some(move) { app.move(move) }
   if ui.is_pressed(:char('q')) { ui.quit() }
 }
 
