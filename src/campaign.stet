@@ -98,7 +98,7 @@ pub fn levels() -> List<Level> {
     ),
     make(
       "The director's cut",
-      "Back to the kitchen. One cake, one video, and three people who know the truth.",
+      "Back to the kitchen. One cake, one video, and three who know the truth.",
       [
         :dog_guilty,
         :cake_whole,

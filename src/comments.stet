@@ -78,6 +78,3 @@ fn why_left(patience: Patience) -> (Text, Text) {
     :any_ruin => ("Too sad", ". I left.")
   }
 }
-
-// Writes the pointers as in "[A][C]".
-pub fn Phrase.pointers(self) -> Text { @clips.map(clip => "[{clip.letter}]").join("") }

@@ -1,6 +1,8 @@
 import ./samples { Shot, video, video_of }
 import ./viewers { Viewer }
 
+fn Phrase.pointers(self) -> Text { @clips.map(clip => "[{clip.letter}]").join("") }
+
 fn comment_on(words: Str, hunch: Hunch, patience: Patience = :endless) -> Text {
   comment = write(:cake, reactions.react(Viewer { name: "Ann", hunch, patience }, video(words)))
   phrases =

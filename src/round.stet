@@ -2,6 +2,7 @@
 import ./clips { Clip }
 import ./cut { Cut, Move }
 import ./level { Level, meets_all }
+import ./reactions { Reaction, react }
 
 // `screened` is the order that the audience last saw.
 pub type Round {
@@ -35,6 +36,12 @@ pub fn Round.screen(edit self) {
   @screened = @cut.clips
   @screenings += 1
   if @level.is_won_by(@cut.clips) { @has_been_won = true }
+}
+
+// Returns each viewer's reaction to the last screening, and nothing before the first.
+pub fn Round.reactions(self) -> List<Reaction> {
+  video = @screened else return []
+  @level.goals.map(goal => react(goal.viewer, video))
 }
 
 // Whether the audience's last reactions are to the order that the clips are in now.

@@ -1,19 +1,71 @@
 // What the screen shows, and what each key does.
 import extra/term_ui as ui
-import extra/tui { Style }
 import ./app { App }
+import ./audience
 import ./cut { Cut, Move }
+import ./look { run }
+import ./round { Round }
+import ./timeline
+
+// On a wider terminal, a clip's tags would be too far from its caption.
+const max_width = 88
 
 // This runs again after every key or timer, so change the state only inside a handler, such as
 // `if ui.is_pressed(…)` or `if ui.every(…)`.
 pub fn show(edit app: App) {
-  for place, clip in app.round().cut.clips {
-    style = Style { reverse: place == app.round().cut.cursor }
-    ui.label("{place + 1} [{clip.letter}] {clip.caption}", style: style)
-  }
+  ui.with_size((columns, rows) => ui.row(height: :fill, () => {
+    ui.spacer()
+    ui.column(
+      width: :fixed(min(columns, max_width)),
+      padding: (1, 0),
+      () => level_screen(app, rows),
+    )
+    ui.spacer()
+  }))
 
   if pressed_move(app.round().cut) is some(move) { app.move(move) }
+  if ui.is_pressed(:enter) { app.screen() }
+  if ui.is_pressed(:char('n')) { app.next_level() }
+  if ui.is_pressed(:char('p')) { app.previous_level() }
   if ui.is_pressed(:char('q')) { ui.quit() }
+}
+
+fn level_screen(app: App, rows: Size) {
+  round = app.round()
+  ui.row(() => {
+    title = [run("Level {app.current + 1}: ", look.faint), run(round.level.title, look.accent)]
+    ui.styled_text(title, wraps: false, width: :fill)
+    if round.has_been_won { ui.label("✓ won  ", style: look.success) }
+    ui.label(round.screenings.with_noun("screening", "screenings"), style: look.faint)
+  })
+
+  gap = if has_room_for_gaps(round, rows) { 1 } else { 0 }
+  ui.scroll("level {app.current}", takes_focus: false, () => ui.column(gap: gap, () => {
+    banner(round)
+    ui.column(() => timeline.show(round))
+    ui.column(() => audience.show(round, gap))
+  }))
+
+  look.key_line([
+    ("↑↓", if round.cut.is_holding { "move" } else { "pick" }),
+    ("Space", if round.cut.is_holding { "drop" } else { "grab" }),
+    ("Enter", "screen"),
+    ("n", "next"),
+    ("q", "quit"),
+  ])
+}
+
+// The largest level just fits in 24 rows, with four for each viewer and none to spare.
+fn has_room_for_gaps(round: Round, rows: Size) -> Bool {
+  rows >= 6 + round.level.clips.size + 5 * round.level.goals.size
+}
+
+fn banner(round: Round) {
+  if not round.is_triumph() { return ui.text(round.level.brief) }
+  ui.text(
+    "That's a wrap! They believe just what you wanted. Press n for the next level.",
+    style: look.success,
+  )
 }
 
 fn pressed_move(current: Cut) -> Move? {

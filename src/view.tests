@@ -1,18 +1,79 @@
 // A Session runs the view with no terminal.
+import ./clips { letters }
 
-// Returns the text on the screen after these keys are typed.
-fn screen_after(keys: Str) -> Text {
-  var app = App.new(), session = ui.Session.new((80, 24))
-  session.send_keys(keys)
-  frame = session.render((edit provider) => with ui.View = edit provider { show(edit app) })
-  frame.text()
+type Player { app: App, session: ui.Session }
+
+fn Player.new(size: (Int, Int) = (80, 24)) -> Player {
+  Player { app: App.new(), session: ui.Session.new(size) }
 }
 
-test "the clips are listed in order" {
-  expect screen_after("").contains("1 [A] A dog looks guilty.")
-  expect screen_after("").contains("4 [D] A child licks a spoon.")
+// Types the keys, and returns the text on the screen.
+fn Player.press(edit self, keys: Str) -> Text {
+  @session.send_keys(keys)
+  edit app = @app
+  @session.render((edit provider) => with ui.View = edit provider { show(edit app) }).text()
+}
+
+fn screen_after(keys: Str) -> Text {
+  var player = Player.new()
+  player.press(keys)
+}
+
+// Returns the keys that put the clips in this order.
+fn keys_for(order: Str) -> Text {
+  var keys = ""
+  for place, letter in order.char_list() { keys.add("{letter}{place + 1}") }
+  keys
+}
+
+test "a level shows its clips, and each viewer's habits and goal" {
+  screen = screen_after("")
+  expect screen.contains("> 1 [A] A dog looks guilty.") and screen.contains("dog, guilty")
+  expect screen.contains("4 [D] A child licks a spoon.")
+  expect screen.contains("Ada Picks the last face. Stays to the end.")
+  expect screen.contains("Must believe: The dog ate the cake")
 }
 
 test "arrows, j and k, or a letter and a digit move a clip" {
   expect screen_after(each(" \x1b[B\x1b[B\x1b[B\x1b[A", " jjjk", "a3", "A3")).contains("3 [A]")
+}
+
+test "a screening brings comments, which stay while the player recuts" {
+  comment = "“The child ate the cake! First cake [B], then crumbs [C]."
+  expect screen_after("\r").contains(comment) and screen_after("\r").contains("✗ Ada")
+  expect screen_after("\ra4").contains(comment)
+  expect screen_after("\ra4").contains("comments on your last screening, ABCD")
+}
+
+test "marks show which clips each viewer saw" {
+  rows = screen_after("nnn\r").lines().filter(line => line.contains("] The "))
+  expect rows.any(row => row.contains("4 [D]") and row.trim_end().ends_with("●   ×"))
+  expect rows.any(row => row.contains("5 [E]") and row.trim_end().ends_with(" ●"))
+}
+
+test "every level can be won from the keyboard" {
+  var player = Player.new()
+  for round in App.new().rounds {
+    expect not player.press("\r").contains("That's a wrap")
+    screen = player.press(keys_for(letters(round.level.answer)) + "\r")
+    expect screen.contains("That's a wrap") and not screen.contains("✗")
+    _ = player.press("n")
+  }
+}
+
+test "every level fits in 80 by 24 without scrolling" {
+  var player = Player.new()
+  for round in App.new().rounds {
+    screen = player.press("\r")
+    expect screen.contains(round.level.brief)
+      and not screen.contains("┃")
+      and not screen.contains("…")
+    _ = player.press("n")
+  }
+}
+
+test "a small terminal scrolls to the last viewer" {
+  var player = Player.new((50, 14))
+  expect not player.press("nnnnnnnnnnn\r").contains("Ivy Picks")
+  expect player.press("\x1b[6~\x1b[6~\x1b[6~").contains("Grandpa baked")
 }

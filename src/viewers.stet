@@ -24,7 +24,7 @@ pub table Patience | habit: Str {
 pub table Quirk | habit: Str {
   attentive     | ""
   late          | "Misses clip 1."
-  forgetful     | "Recalls only 3 clips."
+  forgetful     | "Recalls only the last 3 clips."
 }
 
 pub data Viewer {

@@ -1,0 +1,39 @@
+// The styles and small pieces that the screens share. Color only repeats what the words say, so
+// the game is as clear without it.
+import extra/term_ui as ui
+import extra/tui { Run, Style }
+import ./clips { Clip }
+
+pub const plain = Style {}
+pub const strong = Style { bold: true }
+pub const faint = Style { dim: true }
+pub const accent = Style { color: :yellow, bold: true }
+pub const success = Style { color: :green, bold: true }
+pub const failure = Style { color: :red, bold: true }
+
+pub fn run(text: Str, style: Style = plain) -> Run { Run { text, style } }
+
+// A clip has the same color in the video and in the comments that point to it.
+pub fn clip_style(clip: Clip) -> Style {
+  match clip.subject {
+    :thing(:whole) => Style { color: :green }
+    :thing(:ruined) => Style { color: :red }
+    :face(_, false) => Style { color: :cyan }
+    :face(_, true) => Style { color: :magenta }
+    :scenery => plain
+  }
+}
+
+// A rule across the screen, with a title at its left and a note at its right.
+pub fn heading(title: Str, note: Str) {
+  ui.canvas(height: :fixed(1), (edit frame) => {
+    frame.put(0, 0, "─".repeat(frame.columns), faint)
+    frame.put(frame.columns - tui.display_width(note), 0, note, faint)
+    frame.put(0, 0, "{title} ", strong)
+  })
+}
+
+// Lists keys, each with what it does.
+pub fn key_line(keys: [(Str, Str)]) {
+  ui.styled_text(keys.flat_map(((key, action)) => [run(key, accent), run(" {action}  ", faint)]))
+}

@@ -1,0 +1,58 @@
+// The player's video, with a column beside it for how much of it each viewer watched.
+import extra/term_ui as ui
+import extra/tui { Run, Style }
+import ./clips { Clip }
+import ./look { run }
+import ./reactions { Reaction }
+import ./round { Round }
+
+const tag_width = 19
+const viewer_width = 4
+
+pub fn show(round: Round) {
+  goals = round.level.goals
+  names = goals.map(goal => goal.viewer.name.pad_start(viewer_width)).join("")
+
+  // Once a clip has moved, the marks would no longer line up with what was screened.
+  watched = if round.is_up_to_date() { round.reactions() } else { [] }
+  look.heading("Your cut", if watched.is_empty() { "" } else { names })
+  for place, clip in round.cut.clips {
+    ui.row(() => {
+      ui.styled_text(caption(round, place, clip), wraps: false, width: :fill)
+      ui.label(tags(clip), style: look.clip_style(clip), width: :fixed(tag_width))
+      marks = watched.map(reaction => mark(reaction, place))
+      ui.styled_text(marks, wraps: false, width: :fixed(names.size))
+    })
+  }
+}
+
+fn caption(round: Round, place: Size, clip: Clip) -> List<Run> {
+  is_chosen = place == round.cut.cursor
+  is_held = is_chosen and round.cut.is_holding
+  style = if is_held { Style { ..look.accent, reverse: true } } else { Style { bold: is_chosen } }
+  [
+    run(if is_held { "↕ " } else if is_chosen { "> " } else { "  " }, look.accent),
+    run("{place + 1} ", look.faint),
+    run("[{clip.letter}] ", look.clip_style(clip)),
+    run(clip.caption, style),
+  ]
+}
+
+// States every fact about a clip that a habit can depend on.
+fn tags(clip: Clip) -> Text {
+  subject = match clip.subject {
+    :thing(state) => "{state.name}"
+    :face(name, looks_guilty) => name.trim_prefix("The ")
+      + if looks_guilty { ", guilty" } else { "" }
+    :scenery => "scenery"
+  }
+
+  if clip.is_dull { "{subject}, dull" } else { subject }
+}
+
+fn mark(reaction: Reaction, place: Size) -> Run {
+  visit = reaction.visit
+  if place < visit.start or place >= visit.end { return run("    ") }
+  if visit.has_left and place + 1 == visit.end { return run("  × ", look.failure) }
+  if place < reaction.remembers_from { run("  ○ ", look.faint) } else { run("  ● ") }
+}
