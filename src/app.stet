@@ -17,6 +17,10 @@ pub fn App.move(edit self, move: Move) { @rounds[@current].move(move) }
 
 pub fn App.screen(edit self) { @rounds[@current].screen() }
 
+pub fn App.play_next_clip(edit self) { @rounds[@current].play_next_clip() }
+
+pub fn App.skip_playback(edit self) { @rounds[@current].skip_playback() }
+
 pub fn App.next_level(edit self) {
   if @current + 1 < @rounds.size { @current += 1 }
 }

@@ -4,11 +4,13 @@ import ./cut { Cut, Move }
 import ./level { Level, meets_all }
 import ./reactions { Reaction, react }
 
-// `screened` is the order that the audience last saw.
+// `screened` is the order that the audience last saw. While that's still playing, `playhead` is the
+// place of the clip that's on.
 pub type Round {
   pub readonly level: Level,
   pub readonly cut: Cut,
   pub readonly screened: List<Clip>? = none,
+  pub readonly playhead: Size? = none,
   pub readonly screenings: Int = 0,
   pub readonly has_been_won: Bool = false,
 }
@@ -24,6 +26,7 @@ pub fn Round.new(level: Level) -> Round {
 pub fn Round.move(edit self, move: Move) {
   claim @has_been_won == old @has_been_won
 
+  @skip_playback()
   @cut.apply(move)
 }
 
@@ -34,22 +37,33 @@ pub fn Round.screen(edit self) {
 
   if @cut.is_holding { @cut.apply(:grab_or_drop) }
   @screened = @cut.clips
+  @playhead = 0
   @screenings += 1
   if @level.is_won_by(@cut.clips) { @has_been_won = true }
 }
 
-// Returns each viewer's reaction to the last screening, and nothing before the first.
+pub fn Round.play_next_clip(edit self) {
+  place = @playhead else return
+  @playhead = if place + 1 < @cut.clips.size { place + 1 } else { none }
+}
+
+pub fn Round.skip_playback(edit self) { @playhead = none }
+
+// Returns each viewer's reaction to as much of the last screening as has played, and nothing before
+// the first screening.
 pub fn Round.reactions(self) -> List<Reaction> {
   video = @screened else return []
-  @level.goals.map(goal => react(goal.viewer, video))
+  played = if @playhead is some(place) { video[..=place] } else { video[..] }
+  @level.goals.map(goal => react(goal.viewer, played))
 }
 
 // Whether the audience's last reactions are to the order that the clips are in now.
 pub fn Round.is_up_to_date(self) -> Bool { @screened == @cut.clips }
 
-// Whether the order that the clips are in now has been screened, and has won.
+// Whether the order that the clips are in now has been screened to its end, and has won.
 pub fn Round.is_triumph(self) -> Bool {
-  claim result == (@screened == @cut.clips and meets_all(@level.goals, @cut.clips))
+  claim result
+    == (@playhead is none and @screened == @cut.clips and meets_all(@level.goals, @cut.clips))
 
-  @is_up_to_date() and @level.is_won_by(@cut.clips)
+  @playhead is none and @is_up_to_date() and @level.is_won_by(@cut.clips)
 }

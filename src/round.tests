@@ -9,6 +9,7 @@ test "a winning order only counts once it's screened" {
   round.move(:send_to(3))
   expect not round.is_up_to_date() and not round.is_triumph() and not round.has_been_won
   round.screen()
+  round.skip_playback()
   expect round.is_triumph() and round.has_been_won and round.screenings == 2
 }
 
@@ -18,6 +19,7 @@ test "a level stays won when the player tries something else" {
   round.screen()
   round.move(:send_to(0))
   round.screen()
+  round.skip_playback()
   expect round.has_been_won and not round.is_triumph()
 }
 
@@ -26,4 +28,23 @@ test "screening drops the clip that's held" {
   round.move(:grab_or_drop)
   round.screen()
   expect not round.cut.is_holding
+}
+
+test "beliefs change as the video plays, and the win waits for its end" {
+  var round = first_round(), thoughts = List<Text>()
+  round.move(:send_to(3))
+  round.screen()
+  while round.playhead is not none {
+    expect not round.is_triumph()
+    thoughts.push(round.level.story.statement(round.reactions()[0].belief))
+    round.play_next_clip()
+  }
+
+  expect round.is_triumph()
+  expect thoughts == [
+    "Nothing happened",
+    "Somebody unknown ate the cake",
+    "The child ate the cake",
+    "The dog ate the cake",
+  ]
 }

@@ -27,15 +27,31 @@ pub fn show(round: Round) {
 }
 
 fn caption(round: Round, place: Size, clip: Clip) -> List<Run> {
-  is_chosen = place == round.cut.cursor
-  is_held = is_chosen and round.cut.is_holding
-  style = if is_held { Style { ..look.accent, reverse: true } } else { Style { bold: is_chosen } }
+  (pointer, style) = emphasis(round, place)
   [
-    run(if is_held { "↕ " } else if is_chosen { "> " } else { "  " }, look.accent),
+    run("{pointer} ", look.accent),
     run("{place + 1} ", look.faint),
     run("[{clip.letter}] ", look.clip_style(clip)),
     run(clip.caption, style),
   ]
+}
+
+// Returns the sign beside the clip at this place, and the style of its caption.
+fn emphasis(round: Round, place: Size) -> (Char, Style) {
+  if round.playhead is some(playing) {
+    return if place == playing {
+      ('►', Style { reverse: true })
+    } else {
+      (' ', Style { dim: place > playing })
+    }
+  }
+
+  if place != round.cut.cursor { return (' ', look.plain) }
+  if round.cut.is_holding {
+    ('↕', Style { ..look.accent, reverse: true })
+  } else {
+    ('>', look.strong)
+  }
 }
 
 // States every fact about a clip that a habit can depend on.

@@ -10,6 +10,8 @@ import ./timeline
 // On a wider terminal, a clip's tags would be too far from its caption.
 const max_width = 88
 
+const time_per_clip = 800ms
+
 // This runs again after every key or timer, so change the state only inside a handler, such as
 // `if ui.is_pressed(…)` or `if ui.every(…)`.
 pub fn show(edit app: App) {
@@ -23,6 +25,14 @@ pub fn show(edit app: App) {
     ui.spacer()
   }))
 
+  if app.round().playhead is not none {
+    if ui.every("playback {app.current} {app.round().screenings}", time_per_clip) {
+      app.play_next_clip()
+    }
+
+    if ui.is_pressed(:enter) or ui.is_pressed(:char(' ')) { app.skip_playback() }
+  }
+
   if pressed_move(app.round().cut) is some(move) { app.move(move) }
   if ui.is_pressed(:enter) { app.screen() }
   if ui.is_pressed(:char('n')) { app.next_level() }
@@ -35,7 +45,7 @@ fn level_screen(app: App, rows: Size) {
   ui.row(() => {
     title = [run("Level {app.current + 1}: ", look.faint), run(round.level.title, look.accent)]
     ui.styled_text(title, wraps: false, width: :fill)
-    if round.has_been_won { ui.label("✓ won  ", style: look.success) }
+    if round.has_been_won and round.playhead is none { ui.label("✓ won  ", style: look.success) }
     ui.label(round.screenings.with_noun("screening", "screenings"), style: look.faint)
   })
 
@@ -45,6 +55,10 @@ fn level_screen(app: App, rows: Size) {
     ui.column(() => timeline.show(round))
     ui.column(() => audience.show(round, gap))
   }))
+
+  if round.playhead is not none {
+    return look.key_line([("Enter", "skip to the comments"), ("q", "quit")])
+  }
 
   look.key_line([
     ("↑↓", if round.cut.is_holding { "move" } else { "pick" }),

@@ -1,4 +1,5 @@
-// A Session runs the view with no terminal.
+// A Session runs the view with no terminal. One Enter screens the video, and a second skips to the
+// comments.
 import ./clips { letters }
 
 type Player { app: App, session: ui.Session }
@@ -12,6 +13,11 @@ fn Player.press(edit self, keys: Str) -> Text {
   @session.send_keys(keys)
   edit app = @app
   @session.render((edit provider) => with ui.View = edit provider { show(edit app) }).text()
+}
+
+fn Player.wait(edit self, time: Duration) -> Text {
+  @session.advance(time)
+  @press("")
 }
 
 fn screen_after(keys: Str) -> Text {
@@ -40,13 +46,28 @@ test "arrows, j and k, or a letter and a digit move a clip" {
 
 test "a screening brings comments, which stay while the player recuts" {
   comment = "“The child ate the cake! First cake [B], then crumbs [C]."
-  expect screen_after("\r").contains(comment) and screen_after("\r").contains("✗ Ada")
-  expect screen_after("\ra4").contains(comment)
-  expect screen_after("\ra4").contains("comments on your last screening, ABCD")
+  expect screen_after("\r\r").contains(comment) and screen_after("\r\r").contains("✗ Ada")
+  expect screen_after("\r\ra4").contains(comment)
+  expect screen_after("\r\ra4").contains("comments on your last screening, ABCD")
+}
+
+test "the video plays a clip at a time before the comments arrive" {
+  var player = Player.new()
+  expect player.press("a4\r").contains("► 1 [B]")
+  for _ in 0..2 { _ = player.wait(time_per_clip) }
+  expect player.press("").contains("► 3 [D]")
+  expect player.press("").contains("Thinks so far: The child ate the cake")
+  expect not player.wait(time_per_clip).contains("✓")
+  expect player.wait(time_per_clip).contains("“The dog ate the cake!")
+}
+
+test "moving a clip ends the playback" {
+  expect screen_after("\ra2").contains("“The child ate")
+    and screen_after("\ra2").contains("> 2 [A]")
 }
 
 test "marks show which clips each viewer saw" {
-  rows = screen_after("nnn\r").lines().filter(line => line.contains("] The "))
+  rows = screen_after("nnn\r\r").lines().filter(line => line.contains("] The "))
   expect rows.any(row => row.contains("4 [D]") and row.trim_end().ends_with("●   ×"))
   expect rows.any(row => row.contains("5 [E]") and row.trim_end().ends_with(" ●"))
 }
@@ -54,8 +75,8 @@ test "marks show which clips each viewer saw" {
 test "every level can be won from the keyboard" {
   var player = Player.new()
   for round in App.new().rounds {
-    expect not player.press("\r").contains("That's a wrap")
-    screen = player.press(keys_for(letters(round.level.answer)) + "\r")
+    expect not player.press("\r\r").contains("That's a wrap")
+    screen = player.press(keys_for(letters(round.level.answer)) + "\r\r")
     expect screen.contains("That's a wrap") and not screen.contains("✗")
     _ = player.press("n")
   }
@@ -64,7 +85,7 @@ test "every level can be won from the keyboard" {
 test "every level fits in 80 by 24 without scrolling" {
   var player = Player.new()
   for round in App.new().rounds {
-    screen = player.press("\r")
+    screen = player.press("\r\r")
     expect screen.contains(round.level.brief)
       and not screen.contains("┃")
       and not screen.contains("…")
@@ -74,6 +95,6 @@ test "every level fits in 80 by 24 without scrolling" {
 
 test "a small terminal scrolls to the last viewer" {
   var player = Player.new((50, 14))
-  expect not player.press("nnnnnnnnnnn\r").contains("Ivy Picks")
+  expect not player.press("nnnnnnnnnnn\r\r").contains("Ivy Picks")
   expect player.press("\x1b[6~\x1b[6~\x1b[6~").contains("Grandpa baked")
 }
