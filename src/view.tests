@@ -1,11 +1,19 @@
 // A Session runs the view with no terminal. One Enter screens the video, and a second skips to the
 // comments.
 import ./clips { letters }
+import ./desk { time_per_clip }
 
 type Player { app: App, session: ui.Session }
 
-fn Player.new(size: (Int, Int) = (80, 24)) -> Player {
+fn Player.at_menu(size: (Int, Int) = (80, 24)) -> Player {
   Player { app: App.new(), session: ui.Session.new(size) }
+}
+
+// Starts on the first level.
+fn Player.new(size: (Int, Int) = (80, 24)) -> Player {
+  var player = Player.at_menu(size)
+  _ = player.press("\r")
+  player
 }
 
 // Types the keys, and returns the text on the screen.
@@ -97,4 +105,29 @@ test "a small terminal scrolls to the last viewer" {
   var player = Player.new((50, 14))
   expect not player.press("nnnnnnnnnnn\r\r").contains("Ivy Picks")
   expect player.press("\x1b[6~\x1b[6~\x1b[6~").contains("Grandpa baked")
+}
+
+test "the menu opens any level, and ticks those that are won" {
+  var player = Player.at_menu()
+  expect player.press("").contains("12  The director's cut") and not player.press("").contains("✓")
+  expect player.press("jj\x1b[Bk\r").contains("Level 3: Split the room")
+  _ = player.press(keys_for("DEBAC") + "\r\r")
+  expect player.press(each("l", "\x1b")).contains("✓  3  Split the room")
+}
+
+test "the rules fit on a screen, and close to where the player was" {
+  var player = Player.new()
+  before = player.press("a3")
+  expect player.press("?").contains("How viewers think") and not player.press("").contains("┃")
+  expect player.press("a1" + each("?", "\r", "\x1b")) == before
+}
+
+test "no keys break the game, at any size" (choices: List<u8>, columns: u8, rows: u8) {
+  var player = Player.at_menu((columns, rows))
+  _ = player.press("")
+  for choice in choices.first_items(100) {
+    events = player.session.active_events()
+    player.session.send_event(events[choice % events.size])
+    _ = player.wait(300ms)
+  }
 }

@@ -1,6 +1,6 @@
 // Types into the built program, PROGRAM, on a terminal of its own, and checks what it draws.
 //
-// Keep this to starting, a key or two and quitting. Test whole screens with a ui.Session.
+// It wins the first level, with the playback at its real speed. src/view.tests has the rest.
 import exec
 import net
 import settings
@@ -28,9 +28,12 @@ fn main() {
   :started(child) = exec.start(program, options) else panic("it didn't start")
   terminal = Exec.stream(child, :input) else panic("it has no terminal")
   var screen = tui.Pane.new(80, 24, 0)
+  wait_for(terminal, edit screen, "Bad dog")
+  terminal.add("\r".bytes)
   wait_for(terminal, edit screen, "1 [A]")
-  terminal.add("a4".bytes)
-  wait_for(terminal, edit screen, "4 [A]")
+  terminal.add("a4\r".bytes)
+  wait_for(terminal, edit screen, "► 2 [C]")
+  wait_for(terminal, edit screen, "“The dog ate the cake!")
   terminal.add("q".bytes)
 
   // Read to the end, since it can't end while the terminal's buffer is full.

@@ -1,0 +1,86 @@
+// The page on which a level is played, and its keys.
+import extra/term_ui as ui
+import ./app { App }
+import ./audience
+import ./cut { Cut, Move }
+import ./look { run }
+import ./round { Round }
+import ./timeline
+
+pub const time_per_clip = 800ms
+
+pub fn show(edit app: App, rows: Size) {
+  draw(app, rows)
+  if app.round().playhead is not none {
+    if ui.every("playback {app.current} {app.round().screenings}", time_per_clip) {
+      app.play_next_clip()
+    }
+
+    if ui.is_pressed(:enter) or ui.is_pressed(:char(' ')) { app.skip_playback() }
+  }
+
+  if pressed_move(app.round().cut) is some(move) { app.move(move) }
+  if ui.is_pressed(:enter) { app.screen() }
+  if ui.is_pressed(:char('n')) { app.next_level() }
+  if ui.is_pressed(:char('p')) { app.previous_level() }
+  if ui.is_pressed(:escape) or ui.is_pressed(:char('l')) { app.show_page(:menu) }
+}
+
+fn draw(app: App, rows: Size) {
+  round = app.round()
+  ui.row(() => {
+    title = [run("Level {app.current + 1}: ", look.faint), run(round.level.title, look.accent)]
+    ui.styled_text(title, wraps: false, width: :fill)
+    if round.has_been_won and round.playhead is none { ui.label("✓ won  ", style: look.success) }
+    ui.label(round.screenings.with_noun("screening", "screenings"), style: look.faint)
+  })
+
+  gap = if has_room_for_gaps(round, rows) { 1 } else { 0 }
+  ui.scroll("level {app.current}", takes_focus: false, () => ui.column(gap: gap, () => {
+    banner(round)
+    ui.column(() => timeline.show(round))
+    ui.column(() => audience.show(round, gap))
+  }))
+
+  if round.playhead is not none {
+    return look.key_line([("Enter", "skip to the comments"), ("q", "quit")])
+  }
+
+  look.key_line([
+    ("↑↓", if round.cut.is_holding { "move" } else { "pick" }),
+    ("Space", if round.cut.is_holding { "drop" } else { "grab" }),
+    ("Enter", "screen"),
+    ("n", "next"),
+    ("l", "levels"),
+    ("?", "rules"),
+    ("q", "quit"),
+  ])
+}
+
+// The largest level just fits in 24 rows, with four for each viewer and none to spare.
+fn has_room_for_gaps(round: Round, rows: Size) -> Bool {
+  rows >= 6 + round.level.clips.size + 5 * round.level.goals.size
+}
+
+fn banner(round: Round) {
+  if not round.is_triumph() { return ui.text(round.level.brief) }
+  ui.text(
+    "That's a wrap! They believe just what you wanted. Press n for the next level.",
+    style: look.success,
+  )
+}
+
+fn pressed_move(current: Cut) -> Move? {
+  if ui.is_pressed(:up) or ui.is_pressed(:char('k')) { return :up }
+  if ui.is_pressed(:down) or ui.is_pressed(:char('j')) { return :down }
+  if ui.is_pressed(:char(' ')) { return :grab_or_drop }
+  for place, clip in current.clips {
+    if ui.is_pressed(:char(clip.letter.lower_ascii())) or ui.is_pressed(:char(clip.letter)) {
+      return :select(clip.letter)
+    }
+
+    if ui.is_pressed(:char(Char(u8('1' + place)))) { return :send_to(place) }
+  }
+
+  none
+}

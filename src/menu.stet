@@ -1,0 +1,42 @@
+// The opening page, which lists the levels.
+import extra/term_ui as ui
+import ./app { App }
+import ./look { run }
+import ./round { Round }
+
+pub fn show(edit app: App) {
+  ui.column(height: :fill, gap: 1, () => {
+    title = [
+      run("▌▌ ", look.faint),
+      run("SAME CLIPS, ", look.strong),
+      run("DIFFERENT STORY", look.accent),
+    ]
+    ui.styled_text(title)
+    ui.text(
+      "Every clip is true. Only the order is yours. Study your viewers' habits, and cut a video "
+        + "that leaves each of them believing just what you want."
+    )
+    ui.column(height: :fill, () => {
+      look.heading("Levels", " {app.rounds.count(round => round.has_been_won)} won")
+      chosen =
+        ui.list("levels", app.rounds.size, app.current, index => entry(index, app.rounds[index]))
+      if chosen != app.current { app.choose_level(chosen) }
+    })
+  })
+
+  look.key_line([("↑↓", "pick"), ("Enter", "play"), ("?", "rules"), ("q", "quit")])
+  if ui.is_pressed(:char('j')) { app.next_level() }
+  if ui.is_pressed(:char('k')) { app.previous_level() }
+  if ui.is_pressed(:enter) or ui.is_pressed(:char(' ')) { app.show_page(:desk) }
+}
+
+fn entry(index: Size, round: Round) {
+  level = round.level
+  audience = level.goals.map(goal => goal.viewer.name).join(", ")
+  runs = [
+    run(if round.has_been_won { "✓ " } else { "  " }, look.success),
+    run("{"{index + 1}".pad_start(2)}  {level.title.pad_end(28)}"),
+    run("{level.clips.size} clips for {audience}", look.faint),
+  ]
+  ui.styled_text(runs, wraps: false)
+}
