@@ -28,6 +28,8 @@ pub fn App.play_next_clip(edit self) { @rounds[@current].play_next_clip() }
 
 pub fn App.skip_playback(edit self) { @rounds[@current].skip_playback() }
 
+pub fn App.take_hint(edit self) { @rounds[@current].take_hint() }
+
 pub fn App.show_page(edit self, page: Page) {
   @skip_playback()
   @page = page

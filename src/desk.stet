@@ -21,6 +21,7 @@ pub fn show(edit app: App, rows: Size) {
 
   if pressed_move(app.round().cut) is some(move) { app.move(move) }
   if ui.is_pressed(:enter) { app.screen() }
+  if ui.is_pressed(:char('h')) { app.take_hint() }
   if ui.is_pressed(:char('n')) { app.next_level() }
   if ui.is_pressed(:char('p')) { app.previous_level() }
   if ui.is_pressed(:escape) or ui.is_pressed(:char('l')) { app.show_page(:menu) }
@@ -32,6 +33,10 @@ fn draw(app: App, rows: Size) {
     title = [run("Level {app.current + 1}: ", look.faint), run(round.level.title, look.accent)]
     ui.styled_text(title, wraps: false, width: :fill)
     if round.has_been_won and round.playhead is none { ui.label("✓ won  ", style: look.success) }
+    if round.hints > 0 {
+      ui.label("{round.hints.with_noun("hint", "hints")}, ", style: look.faint)
+    }
+
     ui.label(round.screenings.with_noun("screening", "screenings"), style: look.faint)
   })
 
@@ -50,6 +55,7 @@ fn draw(app: App, rows: Size) {
     ("↑↓", if round.cut.is_holding { "move" } else { "pick" }),
     ("Space", if round.cut.is_holding { "drop" } else { "grab" }),
     ("Enter", "screen"),
+    ("h", "hint"),
     ("n", "next"),
     ("l", "levels"),
     ("?", "rules"),

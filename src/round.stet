@@ -12,10 +12,12 @@ pub type Round {
   pub readonly screened: List<Clip>? = none,
   pub readonly playhead: Size? = none,
   pub readonly screenings: Int = 0,
+  pub readonly hints: Size = 0,
   pub readonly has_been_won: Bool = false,
 }
   // The player's video always has each of the level's clips once.
   claim is_permutation(@cut.clips, @level.clips)
+  claim @hints <= @level.answer.size
 
 pub fn Round.new(level: Level) -> Round {
   claim not result.has_been_won and result.cut.clips == level.clips
@@ -48,6 +50,13 @@ pub fn Round.play_next_clip(edit self) {
 }
 
 pub fn Round.skip_playback(edit self) { @playhead = none }
+
+// Each hint gives away one more clip from the start of the level's own answer.
+pub fn Round.take_hint(edit self) {
+  if @hints < @level.answer.size { @hints += 1 }
+}
+
+pub fn Round.hinted_clips(self) -> [Clip] { @level.answer[..@hints] }
 
 // Returns each viewer's reaction to as much of the last screening as has played, and nothing before
 // the first screening.

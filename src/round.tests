@@ -48,3 +48,14 @@ test "beliefs change as the video plays, and the win waits for its end" {
     "The dog ate the cake",
   ]
 }
+
+test "hints spell out a winning order, and then stop" {
+  var round = first_round(), hints = List<Text>()
+  for _ in 0..5 {
+    round.take_hint()
+    hints.push(clips.letters(round.hinted_clips()))
+  }
+
+  expect hints == ["D", "DB", "DBC", "DBCA", "DBCA"] and round.hints == 4
+  expect round.level.is_won_by(round.hinted_clips())
+}

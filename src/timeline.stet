@@ -1,7 +1,7 @@
 // The player's video, with a column beside it for how much of it each viewer watched.
 import extra/term_ui as ui
 import extra/tui { Run, Style }
-import ./clips { Clip }
+import ./clips { Clip, letters }
 import ./look { run }
 import ./reactions { Reaction }
 import ./round { Round }
@@ -15,7 +15,7 @@ pub fn show(round: Round) {
 
   // Once a clip has moved, the marks would no longer line up with what was screened.
   watched = if round.is_up_to_date() { round.reactions() } else { [] }
-  look.heading("Your cut", if watched.is_empty() { "" } else { names })
+  look.heading(title(round), if watched.is_empty() { "" } else { names })
   for place, clip in round.cut.clips {
     ui.row(() => {
       ui.styled_text(caption(round, place, clip), wraps: false, width: :fill)
@@ -24,6 +24,13 @@ pub fn show(round: Round) {
       ui.styled_text(marks, wraps: false, width: :fixed(names.size))
     })
   }
+}
+
+fn title(round: Round) -> Text {
+  hinted = round.hinted_clips()
+  if hinted.is_empty() { return "Your cut" }
+  verb = if hinted.size == round.cut.clips.size { "is" } else { "starts" }
+  "Your cut (hint: one winning cut {verb} {letters(hinted)})"
 }
 
 fn caption(round: Round, place: Size, clip: Clip) -> List<Run> {

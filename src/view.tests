@@ -131,3 +131,9 @@ test "no keys break the game, at any size" (choices: List<u8>, columns: u8, rows
     _ = player.wait(300ms)
   }
 }
+
+test "h gives hints, and they're counted" {
+  expect screen_after("hh").contains("one winning cut starts DB)")
+  expect screen_after("hh").contains("2 hints, 0 screenings")
+  expect screen_after("hhhhh").contains("one winning cut is DBCA)")
+}
