@@ -1,6 +1,8 @@
 // The state of the whole game. This module knows nothing about the screen.
+import random { Rng }
 import ./campaign
 import ./cut { Move }
+import ./dealer
 import ./round { Round }
 
 pub type Page = menu | desk
@@ -11,11 +13,13 @@ pub type App {
   pub readonly current: Size = 0,
   pub readonly page: Page = :menu,
   pub readonly shows_rules: Bool = false,
+  rng: Rng,
 }
   claim @current < @rounds.size
 
-pub fn App.new() -> App {
-  App { rounds: campaign.levels().map(level => Round.new(level)) }
+// The seed only chooses which levels are dealt after the campaign's.
+pub fn App.new(seed: Int) -> App {
+  App { rounds: campaign.levels().map(level => Round.new(level)), rng: random.new(seed) }
 }
 
 pub fn App.round(self) -> read Round { @rounds[@current] }
@@ -44,8 +48,17 @@ pub fn App.choose_level(edit self, index: Size) {
   @current = index
 }
 
+pub fn App.is_on_last_level(self) -> Bool { @current + 1 == @rounds.size }
+
+// Adds a new level to the end of the list, and opens it.
+pub fn App.deal_level(edit self) {
+  @rounds.push(Round.new(dealer.deal(edit @rng)))
+  @choose_level(@rounds.size - 1)
+  @page = :desk
+}
+
 pub fn App.next_level(edit self) {
-  if @current + 1 < @rounds.size { @choose_level(@current + 1) }
+  if not @is_on_last_level() { @choose_level(@current + 1) }
 }
 
 pub fn App.previous_level(edit self) {

@@ -1,7 +1,7 @@
 import ./clips { letters }
 
 test "a level is as it was left when the player comes back" {
-  var app = App.new()
+  var app = App.new(0)
   app.move(:send_to(3))
   app.screen()
   app.next_level()

@@ -22,7 +22,10 @@ pub fn show(edit app: App, rows: Size) {
   if pressed_move(app.round().cut) is some(move) { app.move(move) }
   if ui.is_pressed(:enter) { app.screen() }
   if ui.is_pressed(:char('h')) { app.take_hint() }
-  if ui.is_pressed(:char('n')) { app.next_level() }
+  if ui.is_pressed(:char('n')) {
+    if app.is_on_last_level() { app.deal_level() } else { app.next_level() }
+  }
+
   if ui.is_pressed(:char('p')) { app.previous_level() }
   if ui.is_pressed(:escape) or ui.is_pressed(:char('l')) { app.show_page(:menu) }
 }

@@ -24,9 +24,16 @@ pub fn show(edit app: App) {
     })
   })
 
-  look.key_line([("↑↓", "pick"), ("Enter", "play"), ("?", "rules"), ("q", "quit")])
+  look.key_line([
+    ("↑↓", "pick"),
+    ("Enter", "play"),
+    ("r", "random level"),
+    ("?", "rules"),
+    ("q", "quit"),
+  ])
   if ui.is_pressed(:char('j')) { app.next_level() }
   if ui.is_pressed(:char('k')) { app.previous_level() }
+  if ui.is_pressed(:char('r')) { app.deal_level() }
   if ui.is_pressed(:enter) or ui.is_pressed(:char(' ')) { app.show_page(:desk) }
 }
 

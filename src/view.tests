@@ -6,7 +6,7 @@ import ./desk { time_per_clip }
 type Player { app: App, session: ui.Session }
 
 fn Player.at_menu(size: (Int, Int) = (80, 24)) -> Player {
-  Player { app: App.new(), session: ui.Session.new(size) }
+  Player { app: App.new(0), session: ui.Session.new(size) }
 }
 
 // Starts on the first level.
@@ -82,7 +82,7 @@ test "marks show which clips each viewer saw" {
 
 test "every level can be won from the keyboard" {
   var player = Player.new()
-  for round in App.new().rounds {
+  for round in App.new(0).rounds {
     expect not player.press("\r\r").contains("That's a wrap")
     screen = player.press(keys_for(letters(round.level.answer)) + "\r\r")
     expect screen.contains("That's a wrap") and not screen.contains("✗")
@@ -92,7 +92,7 @@ test "every level can be won from the keyboard" {
 
 test "every level fits in 80 by 24 without scrolling" {
   var player = Player.new()
-  for round in App.new().rounds {
+  for round in App.new(0).rounds {
     screen = player.press("\r\r")
     expect screen.contains(round.level.brief)
       and not screen.contains("┃")
@@ -136,4 +136,16 @@ test "h gives hints, and they're counted" {
   expect screen_after("hh").contains("one winning cut starts DB)")
   expect screen_after("hh").contains("2 hints, 0 screenings")
   expect screen_after("hhhhh").contains("one winning cut is DBCA)")
+}
+
+test "r in the menu, or n on the last level, deals a new one that can be won" {
+  var player = Player.at_menu()
+  expect player.press("r").contains("Level 13: The ")
+  for number in 14..30 {
+    expect player.press("n").contains("Level {number}: The ")
+    screen = player.press(keys_for(letters(player.app.round().level.answer)) + "\r\r")
+    expect screen.contains("That's a wrap")
+      and not screen.contains("┃")
+      and not screen.contains("…")
+  }
 }

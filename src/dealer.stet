@@ -1,0 +1,52 @@
+// Makes up new levels, for when the campaign's have been won.
+import random { Rng }
+import ./clips { letters }
+import ./footage { Shot }
+import ./level { Level }
+import ./regulars { Regular }
+import ./stories { Story }
+
+// A lucky shuffle should win no more often than once in this many tries.
+const min_rarity = 30
+
+const briefs: List<Text> = [
+  "The client has notes. The client won't say why.",
+  "Nobody remembers what really happened, so it's up to you.",
+  "The sponsor wants the comments to be lively.",
+  "Three lawyers have called, and each wants a different video.",
+  "Nothing may be faked. Nothing needs to be.",
+]
+
+// Draws levels until one makes a good puzzle.
+pub fn deal(edit rng: Rng) -> Level {
+  claim not result.is_won_by(result.clips)
+
+  loop {
+    level = draw(edit rng)
+    if is_a_dispute(level) and not level.is_won_by(level.clips) and is_hard(level) { return level }
+  }
+}
+
+// Takes six or seven shots of one story, and three viewers, and sees what they make of a shuffle.
+fn draw(edit rng: Rng) -> Level {
+  story = Story.all[rng.below(Story.all.size)]
+  shots = rng.sample(Shot.all.filter(shot => shot.story == story), rng.between(6, 7))
+  opening = footage.as_clips(shots)
+  var answer = copy opening
+  rng.shuffle(edit answer)
+  audience = rng.sample(Regular.all, 3).map(regular => regular.viewer())
+  brief = briefs[rng.below(briefs.size)]
+  Level.new("The {story.thing} affair", brief, story, opening, audience, letters(answer))
+}
+
+// No two viewers may agree, and at most one may have nobody to name.
+fn is_a_dispute(level: Level) -> Bool {
+  wanted = level.goals.map(goal => goal.belief)
+  wanted.all(belief => wanted.count(other => other == belief) == 1)
+    and wanted.count(belief => belief is not :made(_, some(_))) <= 1
+}
+
+fn is_hard(level: Level) -> Bool {
+  odds = level.odds()
+  odds.winning * min_rarity <= odds.total
+}
