@@ -6,7 +6,7 @@ import ./look { run }
 import ./reactions { Reaction }
 import ./round { Round }
 
-const tag_width = 19
+const tag_width = 20
 const viewer_width = 4
 
 pub fn show(round: Round) {
@@ -19,7 +19,7 @@ pub fn show(round: Round) {
   for place, clip in round.cut.clips {
     ui.row(() => {
       ui.styled_text(caption(round, place, clip), wraps: false, width: :fill)
-      ui.label(tags(clip), style: look.clip_style(clip), width: :fixed(tag_width))
+      ui.label(" {tags(clip)}", style: look.clip_style(clip), width: :fixed(tag_width))
       marks = watched.map(reaction => mark(reaction, place))
       ui.styled_text(marks, wraps: false, width: :fixed(names.size))
     })

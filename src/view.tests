@@ -149,3 +149,8 @@ test "r in the menu, or n on the last level, deals a new one that can be won" {
       and not screen.contains("…")
   }
 }
+
+test "a narrow terminal cuts a caption short, and keeps its tags apart" {
+  var player = Player.new((44, 24))
+  expect player.press("").contains("… dog, guilty")
+}
