@@ -154,3 +154,19 @@ test "a narrow terminal cuts a caption short, and keeps its tags apart" {
   var player = Player.new((44, 24))
   expect player.press("").contains("… dog, guilty")
 }
+
+test "an order gets the same reactions, whatever was screened in between" (
+  level: u8,
+  detours: List<(u8, u8)>,
+) {
+  var player = Player.new()
+  _ = player.press("n".repeat(level % 12))
+  opening = letters(player.app.round().cut.clips)
+  first = player.press("\r\r")
+  for (clip, place) in detours.first_items(10) {
+    _ = player.press("{opening.char_list()[clip % opening.size]}{place % opening.size + 1}\r\r")
+  }
+
+  again = player.press(keys_for(opening) + "\r\r")
+  expect again.cut_text("Audience").1 == first.cut_text("Audience").1 and again.contains("“")
+}
