@@ -13,3 +13,14 @@
 5. Every level can be won, and none is won before I've moved a clip.
 6. I win exactly when every viewer believes what the level asks.
 7. Moving clips about never loses or doubles one.
+
+## Other rules
+- The rules page (`?`, in src/rules.stet) says how viewers think, and has to match what they do.
+- A level has four to seven clips and up to three viewers, so that it fits in 80 by 24.
+- A clip keeps its letter wherever it's moved, and comments point to clips by letter.
+- Any order that meets the goals wins, and not just the one that they were taken from. It has to be screened first.
+- A level stays won, and keeps its cut, comments and hints, until the player quits.
+- Comments stay up while the player recuts, and say which order they were about.
+- A viewer who recalls only three clips keeps the last three that they saw before leaving.
+- Hints and screenings are counted, but cost nothing. Each hint gives one more clip from the start of the order that the goals were taken from.
+- In a random level, no two viewers have the same goal, and at least two of the goals name somebody. Random levels differ from run to run.
