@@ -1,6 +1,7 @@
 // What a viewer writes under the video: what they think happened, and why.
 import ./beliefs { Reason, Thought, all_among }
 import ./clips { Clip }
+import ./habits { seen_by }
 import ./reactions { Reaction }
 import ./stories { Story }
 import ./viewers { Hunch, Patience }
@@ -27,8 +28,7 @@ pub fn write(story: Story, reaction: Reaction) -> Comment uses nothing {
 
 // Every comment points to a clip, and only to clips that its writer saw.
 pub proof fn comments_point_to_seen_clips(story: Story, viewer: viewers.Viewer, video: [Clip]) {
-  spec visit = viewer.visit(video)
-  spec seen = video[visit.start..visit.end]
+  spec seen = seen_by(viewer, video)
   claim if write(story, reactions.react(viewer, video)) returns comment {
     every phrase in comment.phrases { all_among(phrase.clips, seen) }
   }

@@ -1,6 +1,7 @@
 // A viewer's whole response to a video: how much they watched, and what they made of it.
 import ./beliefs { Belief, Reason, all_among, shows_becoming, shows_face }
 import ./clips { Clip }
+import ./habits { seen_by }
 import ./viewers { Viewer, Visit }
 
 // The viewer saw the clips before `remembers_from` but has forgotten them, or else came in late.
@@ -8,7 +9,7 @@ pub data Reaction { visit: Visit, remembers_from: Size, belief: Belief, reasons:
 
 // This uses no clock, chance or saved state, so the same order always gets the same reaction.
 pub fn react(viewer: Viewer, video: [Clip]) -> Reaction uses nothing {
-  spec seen = video[viewer.visit(video).start..viewer.visit(video).end]
+  spec seen = seen_by(viewer, video)
   claim result.visit == viewer.visit(video)
 
   // The reasons point to something, and only to clips that were seen.

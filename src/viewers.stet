@@ -1,5 +1,6 @@
 // Viewers' habits, and how much of a video each one watches.
 import ./clips { Clip }
+import ./habits { arrival, departure, has_had_enough, leaves, sees }
 
 // How a viewer decides who did it. The change is the shot in which the thing is first seen ruined,
 // or first seen whole again.
@@ -42,6 +43,9 @@ pub data Visit { start: Size, end: Size, has_left: Bool } where start <= end
 // Returns the clips that make a viewer leave right after seeing `seen`, or none if they stay.
 pub fn Patience.last_straw(self, seen: [Clip]) -> List<Clip>? {
   claim if result is some(straw) { straw.all(clip => seen.has(clip)) }
+  claim if seen.is_empty() or not has_had_enough(self, seen[..seen.size - 1]) {
+    (result is not none) == has_had_enough(self, seen)
+  }
 
   latest = try seen.last()
   match self {
@@ -61,8 +65,13 @@ pub fn Patience.last_straw(self, seen: [Clip]) -> List<Clip>? {
 }
 
 pub fn Viewer.visit(self, video: [Clip]) -> Visit {
-  claim result.start == if @quirk is :late { min(1, video.size) } else { 0 }
-  claim result.end <= video.size
+  // They see just the clips that their stated habits say, and leave just when those say.
+  claim result.start == arrival(self, video) and result.end == departure(self, video)
+  claim every place in 0..video.size {
+    sees(self, video, place) == (result.start <= place < result.end)
+  }
+
+  claim result.has_left == leaves(self, video)
 
   // They leave at the first clip that's too much for them, and otherwise watch to the end.
   claim every end in result.start..result.end {
@@ -75,6 +84,8 @@ pub fn Viewer.visit(self, video: [Clip]) -> Visit {
   start = if @quirk is :late { min(1, video.size) } else { 0 }
   var end = start
   while @patience.last_straw(video[start..end]) is none {
+    invariant every place in start..end { not has_had_enough(@patience, video[start..place]) }
+
     if end == video.size { return Visit { start, end, has_left: false } }
     end += 1
   }
