@@ -48,3 +48,13 @@ pub spec fn seen_by(viewer: Viewer, video: [Clip]) -> [Clip] {
 pub spec fn leaves(viewer: Viewer, video: [Clip]) -> Bool {
   has_had_enough(viewer.patience, seen_by(viewer, video))
 }
+
+// The place of the first clip that the viewer still remembers at the end of their visit.
+pub spec fn earliest_memory(viewer: Viewer, video: [Clip]) -> Int {
+  if viewer.quirk is not :forgetful { return arrival(viewer, video) }
+  max(arrival(viewer, video), departure(viewer, video) - 3)
+}
+
+pub spec fn recalled_by(viewer: Viewer, video: [Clip]) -> [Clip] {
+  video[earliest_memory(viewer, video)..departure(viewer, video)]
+}
