@@ -1,5 +1,8 @@
 // What a viewer concludes from the clips that they remember, and why.
+part proofs/beliefs
+
 import ./clips { Clip, State }
+import ./habits { fits, follows, is_last_change, is_most_seen, is_named_by, shows_no_change }
 import ./viewers { Hunch, Patience }
 
 // `:made(:ruined, "the dog")` is that the dog ate the cake, and `:made(:whole, none)` is that it
@@ -47,6 +50,7 @@ pub spec fn shows_becoming(seen: [Clip], state: State) -> Bool {
 }
 
 pub fn conclude(hunch: Hunch, remembered: [Clip]) -> Conclusion {
+  claim follows(result.belief, hunch, remembered)
   claim every reason in result.reasons { all_among(reason.clips, remembered) }
   claim remembered.is_empty() or any reason in result.reasons { not reason.clips.is_empty() }
   claim if result.belief is :made(state, _) { shows_becoming(remembered, state) }
@@ -79,10 +83,12 @@ pub fn conclude(hunch: Hunch, remembered: [Clip]) -> Conclusion {
 // If the thing changes more than once, viewers go by the last change.
 fn latest_change(remembered: [Clip]) -> Change? {
   claim if result is some(change) {
-    change.before < change.after < remembered.size
+    is_last_change(remembered, change.before, change.after)
       and remembered[change.before].subject == :thing(change.state.opposite())
       and remembered[change.after].subject == :thing(change.state)
   }
+
+  claim (result is none) == shows_no_change(remembered)
 
   state = try remembered.last_where(clip => clip.state() is not none)?.state()
   before = try remembered.find_last_where(clip => clip.state() == state.opposite())
@@ -104,6 +110,8 @@ fn why_nothing_happened(remembered: [Clip]) -> Reason {
 
 fn suspect(hunch: Hunch, remembered: [Clip], change_at: Size) -> Suspicion {
   require change_at <= remembered.size
+  claim result.clues == habits.clues(hunch, remembered, change_at)
+  claim is_named_by(result.name, result.clues)
   claim all_among(result.clues, remembered)
   claim if result.name is some(name) { shows_face(remembered, name) }
 
@@ -113,7 +121,26 @@ fn suspect(hunch: Hunch, remembered: [Clip], change_at: Size) -> Suspicion {
     :face_before => remembered[..change_at].last_where(clip => clip.face() is not none)
     :face_after => remembered[change_at..].first_where(clip => clip.face() is not none)
     :guilty_look => remembered.first_where(clip => clip.subject is :face(_, true))
-    :most_seen => return most_seen(remembered)
+    :most_seen => {
+      proof most_seen_clues(remembered, change_at)
+      return most_seen(remembered)
+    }
+  }
+
+  prove clue is not none
+    or every place in 0..remembered.size { not fits(hunch, remembered, change_at, place) }
+  prove if clue is some(clip) {
+    any place in 0..remembered.size {
+      fits(hunch, remembered, change_at, place) and remembered[place] == clip
+    }
+  }
+
+  prove every place in 0..remembered.size {
+    if fits(hunch, remembered, change_at, place) {
+      habits.clues(hunch, remembered, change_at) == [remembered[place]]
+    }
+  } by {
+    one_clue(hunch, remembered, change_at, place)
   }
 
   if clue is some(clip) {
@@ -124,6 +151,8 @@ fn suspect(hunch: Hunch, remembered: [Clip], change_at: Size) -> Suspicion {
 }
 
 fn most_seen(remembered: [Clip]) -> Suspicion {
+  claim result.clues == remembered.filter(clip => is_most_seen(clip, remembered))
+  claim is_named_by(result.name, result.clues)
   claim all_among(result.clues, remembered)
   claim if result.name is some(name) { shows_face(remembered, name) }
 
@@ -131,6 +160,7 @@ fn most_seen(remembered: [Clip]) -> Suspicion {
   top = faces.max_by(clip => appearances(clip, faces))
     else return Suspicion { name: none, clues: [] }
 
+  proof ties_with_the_top(remembered, faces, top)
   clues = faces.filter(clip => appearances(clip, faces) == appearances(top, faces))
   is_tie = clues.any(clip => clip.face() != top.face())
   Suspicion { name: if is_tie { none } else { top.face() }, clues }

@@ -1,7 +1,8 @@
 // What each habit means, as the rules page states it. Claims hold the game to these definitions,
 // so they call none of its code, and must stay apart from it however alike they look.
+import ./beliefs { Belief }
 import ./clips { Clip }
-import ./viewers { Patience, Viewer }
+import ./viewers { Hunch, Patience, Viewer }
 
 pub spec fn is_same_face(one: Clip, other: Clip) -> Bool {
   one.subject is :face(name, _) and other.subject is :face(other_name, _) and name == other_name
@@ -57,4 +58,95 @@ pub spec fn earliest_memory(viewer: Viewer, video: [Clip]) -> Int {
 
 pub spec fn recalled_by(viewer: Viewer, video: [Clip]) -> [Clip] {
   video[earliest_memory(viewer, video)..departure(viewer, video)]
+}
+
+pub spec fn shows_thing(clip: Clip) -> Bool { clip.subject is :thing(_) }
+
+// Whether these are two shots of the thing that differ, with no other shot of it between them.
+pub spec fn is_change(recalled: [Clip], before: Int, after: Int) -> Bool {
+  0 <= before < after < recalled.size
+    and recalled[before].subject is :thing(was)
+    and recalled[after].subject is :thing(now)
+    and was != now
+    and every place in before + 1..after { not shows_thing(recalled[place]) }
+}
+
+// It's the last change if every shot of the thing from then on shows it the same way.
+pub spec fn is_last_change(recalled: [Clip], before: Int, after: Int) -> Bool {
+  is_change(recalled, before, after) and every place in after..recalled.size {
+    not shows_thing(recalled[place]) or recalled[place].subject == recalled[after].subject
+  }
+}
+
+pub spec fn shows_no_change(recalled: [Clip]) -> Bool {
+  every one in recalled {
+    every other in recalled {
+      not shows_thing(one) or not shows_thing(other) or one.subject == other.subject
+    }
+  }
+}
+
+spec fn is_face(clip: Clip) -> Bool { clip.subject is :face(_, _) }
+
+spec fn looks_guilty(clip: Clip) -> Bool { clip.subject is :face(_, true) }
+
+spec fn has_no_face(recalled: [Clip], from: Int, to: Int) -> Bool {
+  every place, clip in recalled { not (from <= place < to and is_face(clip)) }
+}
+
+pub spec fn shots_of(face: Clip, recalled: [Clip]) -> Int {
+  recalled.count(clip => is_same_face(clip, face))
+}
+
+pub spec fn is_most_seen(face: Clip, recalled: [Clip]) -> Bool {
+  is_face(face)
+    and every other in recalled { shots_of(other, recalled) <= shots_of(face, recalled) }
+}
+
+// Whether the clip at `place` is a face that fits the hunch, given the place of the change.
+pub spec fn fits(hunch: Hunch, recalled: [Clip], change: Int, place: Int) -> Bool {
+  0 <= place < recalled.size and is_face(recalled[place]) and match hunch {
+    :last_face => has_no_face(recalled, place + 1, recalled.size)
+    :first_face => has_no_face(recalled, 0, place)
+    :face_before => place < change and has_no_face(recalled, place + 1, change)
+    :face_after => place >= change and has_no_face(recalled, change, place)
+    :guilty_look => looks_guilty(recalled[place])
+      and every earlier in 0..place { not looks_guilty(recalled[earlier]) }
+    :most_seen => is_most_seen(recalled[place], recalled)
+  }
+}
+
+// The clips that fit the hunch, in the order that they were shown.
+pub spec fn clues(hunch: Hunch, recalled: [Clip], change: Int) -> [Clip] {
+  range_list(0, recalled.size)
+    .filter(place => fits(hunch, recalled, change, place))
+    .map(place => recalled[place])
+}
+
+// The clues name somebody if they all show the same face. Otherwise it was somebody unknown.
+pub spec fn is_named_by(doer: Text?, evidence: [Clip]) -> Bool {
+  match doer {
+    some(name) => evidence.size > 0
+      and every clip in evidence { clip.subject is :face(shown, _) and shown == name }
+    none => evidence.size == 0 or any clip in evidence { not is_same_face(clip, evidence[0]) }
+  }
+}
+
+// Whether a viewer with this hunch should believe this, from the clips that they recall.
+pub spec fn follows(belief: Belief, hunch: Hunch, recalled: [Clip]) -> Bool {
+  :made(state, doer) = belief else return shows_no_change(recalled)
+  any after in 0..recalled.size {
+    any before in 0..after {
+      is_last_change(recalled, before, after)
+        and recalled[after].subject == :thing(state)
+        and is_named_by(doer, clues(hunch, recalled, after))
+    }
+  }
+}
+
+// The rules leave no choice, so a belief that follows from them is the only one that does.
+pub proof fn one_belief_follows(one: Belief, other: Belief, hunch: Hunch, recalled: [Clip]) {
+  require follows(one, hunch, recalled), follows(other, hunch, recalled)
+
+  claim one == other
 }

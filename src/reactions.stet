@@ -1,7 +1,7 @@
 // A viewer's whole response to a video: how much they watched, and what they made of it.
 import ./beliefs { Belief, Reason, all_among, shows_becoming, shows_face }
 import ./clips { Clip }
-import ./habits { departure, earliest_memory, leaves, recalled_by, seen_by, sees }
+import ./habits { departure, earliest_memory, follows, leaves, recalled_by, seen_by, sees }
 import ./viewers { Viewer, Visit }
 
 // The viewer saw the clips before `remembers_from` but has forgotten them, or else came in late.
@@ -13,6 +13,9 @@ pub fn react(viewer: Viewer, video: [Clip]) -> Reaction uses nothing {
   spec recalled = recalled_by(viewer, video)
   claim result.visit == viewer.visit(video)
   claim result.remembers_from == earliest_memory(viewer, video)
+
+  // They believe what their stated habits say.
+  claim follows(result.belief, viewer.hunch, recalled)
 
   // The reasons point to something, and only to clips that were seen.
   claim every reason in result.reasons { all_among(reason.clips, seen) }
