@@ -2,7 +2,10 @@
 part proofs/beliefs
 
 import ./clips { Clip, State }
-import ./habits { fits, follows, is_last_change, is_most_seen, is_named_by, shows_no_change }
+import ./habits {
+  explains, explains_no_change, fits, follows, is_last_change, is_most_seen, is_named_by,
+  shows_no_change,
+}
 import ./viewers { Hunch, Patience }
 
 // `:made(:ruined, "the dog")` is that the dog ate the cake, and `:made(:whole, none)` is that it
@@ -51,6 +54,7 @@ pub spec fn shows_becoming(seen: [Clip], state: State) -> Bool {
 
 pub fn conclude(hunch: Hunch, remembered: [Clip]) -> Conclusion {
   claim follows(result.belief, hunch, remembered)
+  claim explains(result.reasons, result.belief, hunch, remembered)
   claim every reason in result.reasons { all_among(reason.clips, remembered) }
   claim remembered.is_empty() or any reason in result.reasons { not reason.clips.is_empty() }
   claim if result.belief is :made(state, _) { shows_becoming(remembered, state) }
@@ -97,6 +101,7 @@ fn latest_change(remembered: [Clip]) -> Change? {
 }
 
 fn why_nothing_happened(remembered: [Clip]) -> Reason {
+  claim explains_no_change(result, remembered)
   claim all_among(result.clips, remembered)
   claim remembered.is_empty() or not result.clips.is_empty()
 

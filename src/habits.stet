@@ -1,7 +1,7 @@
 // What each habit means, as the rules page states it. Claims hold the game to these definitions,
 // so they call none of its code, and must stay apart from it however alike they look.
-import ./beliefs { Belief }
-import ./clips { Clip }
+import ./beliefs { Belief, Reason }
+import ./clips { Clip, State }
 import ./viewers { Hunch, Patience, Viewer }
 
 pub spec fn is_same_face(one: Clip, other: Clip) -> Bool {
@@ -149,4 +149,65 @@ pub proof fn one_belief_follows(one: Belief, other: Belief, hunch: Hunch, recall
   require follows(one, hunch, recalled), follows(other, hunch, recalled)
 
   claim one == other
+}
+
+// Whether these are the reasons for the belief, each with just the clips that it rests on.
+pub spec fn explains(reasons: [Reason], belief: Belief, hunch: Hunch, recalled: [Clip]) -> Bool {
+  :made(_, doer) = belief else return reasons.size == 1 and explains_no_change(reasons[0], recalled)
+
+  reasons.size == 3 and any after in 0..recalled.size {
+    any before in 0..after {
+      is_last_change(recalled, before, after)
+        and reasons[0].thought is :first_saw(was)
+        and cites_shot(reasons[0], recalled[before], was)
+        and reasons[1].thought is :then_saw(now)
+        and cites_shot(reasons[1], recalled[after], now)
+        and explains_pick(reasons[2], doer, hunch, clues(hunch, recalled, after))
+    }
+  }
+}
+
+pub spec fn explains_no_change(reason: Reason, recalled: [Clip]) -> Bool {
+  shots = recalled.filter(clip => shows_thing(clip))
+  if shots.size == 0 {
+    return reason.thought is :never_saw_it and reason.clips == recalled
+  }
+
+  reason.thought is :only_saw(state) and shots[0].subject == :thing(state) and reason.clips == shots
+}
+
+spec fn cites_shot(reason: Reason, shot: Clip, state: State) -> Bool {
+  reason.clips == [shot] and shot.subject == :thing(state)
+}
+
+spec fn explains_pick(reason: Reason, doer: Text?, hunch: Hunch, evidence: [Clip]) -> Bool {
+  if reason.clips != evidence { return false }
+  if doer is not none { return reason.thought == :picked(hunch) }
+  if evidence.size == 0 { reason.thought == :nobody_fits(hunch) } else { reason.thought is :tied }
+}
+
+// The clips to blame, for a viewer who left after seeing these.
+pub spec fn drove_away(patience: Patience, seen: [Clip]) -> [Clip] {
+  latest = seen.last() else return []
+  match patience {
+    :endless => []
+    :two_dull_shots => seen.filter(clip => clip.is_dull)
+    :four_clips | :any_ruin => [latest]
+    :repeated_face => seen.filter(clip => is_same_face(clip, latest))
+  }
+}
+
+// A viewer explains their belief, and then why they left, if they did.
+pub spec fn are_real_reasons(
+  reasons: [Reason],
+  belief: Belief,
+  viewer: Viewer,
+  video: [Clip],
+) -> Bool {
+  recalled = recalled_by(viewer, video)
+  if not leaves(viewer, video) { return explains(reasons, belief, viewer.hunch, recalled) }
+  parting = reasons.last() else return false
+  explains(reasons[..reasons.size - 1], belief, viewer.hunch, recalled)
+    and parting.thought == :left(viewer.patience)
+    and parting.clips == drove_away(viewer.patience, seen_by(viewer, video))
 }

@@ -1,7 +1,7 @@
 // A viewer's whole response to a video: how much they watched, and what they made of it.
 import ./beliefs { Belief, Reason, all_among, shows_becoming, shows_face }
 import ./clips { Clip }
-import ./habits { departure, earliest_memory, follows, leaves, recalled_by, seen_by, sees }
+import ./habits { are_real_reasons, earliest_memory, follows, leaves, recalled_by, seen_by, sees }
 import ./viewers { Viewer, Visit }
 
 // The viewer saw the clips before `remembers_from` but has forgotten them, or else came in late.
@@ -14,8 +14,9 @@ pub fn react(viewer: Viewer, video: [Clip]) -> Reaction uses nothing {
   claim result.visit == viewer.visit(video)
   claim result.remembers_from == earliest_memory(viewer, video)
 
-  // They believe what their stated habits say.
+  // They believe what their stated habits say, and point to the clips that made them believe it.
   claim follows(result.belief, viewer.hunch, recalled)
+  claim are_real_reasons(result.reasons, result.belief, viewer, video)
 
   // The reasons point to something, and only to clips that were seen.
   claim every reason in result.reasons { all_among(reason.clips, seen) }
@@ -24,6 +25,11 @@ pub fn react(viewer: Viewer, video: [Clip]) -> Reaction uses nothing {
   // Nobody believes in a change, or names a face, unless they saw it and still recall it.
   claim if result.belief is :made(state, _) { shows_becoming(recalled, state) }
   claim if result.belief is :made(_, some(name)) { shows_face(recalled, name) }
+
+  // Nobody is named without a clip of them to point to.
+  claim if result.belief is :made(_, some(name)) {
+    any reason in result.reasons { shows_face(reason.clips, name) }
+  }
 
   visit = viewer.visit(video)
   reflect(viewer, visit, video[visit.start..visit.end])

@@ -1,4 +1,5 @@
 import ./clips { letters }
+import ./model
 import ./samples { Shot, video, video_of }
 import ./viewers { Hunch, Patience, Quirk }
 
@@ -24,56 +25,38 @@ test "a forgetful viewer goes by the last three clips that they saw" {
   expect react(viewer, video("whole dog child ruined cat")).belief == :nothing_happened
 }
 
-// The rules as the help screen gives them, followed a clip at a time.
-fn model_belief(viewer: Viewer, shown: [Clip]) -> Belief {
-  var seen = List<Clip>(), dull_count = 0, names = List<Text>()
-  for place, clip in shown {
-    if place == 0 and viewer.quirk is :late { continue }
-    seen.push(clip)
-    if clip.is_dull { dull_count += 1 }
-    if viewer.patience is :two_dull_shots and dull_count == 2 { break }
-    if viewer.patience is :four_clips and seen.size == 4 { break }
-    if viewer.patience is :any_ruin and clip.subject is :thing(:ruined) { break }
-    if clip.subject is :face(name, _) {
-      if viewer.patience is :repeated_face and names.has(name) { break }
-      names.push(name)
-    }
-  }
+test "a forgotten clip can still drive a viewer away" {
+  viewer = Viewer { name: "Ann", hunch: :first_face, patience: :two_dull_shots, quirk: :forgetful }
+  reaction = react(viewer, video("dog~ whole child ruined~ cat"))
+  expect reaction.belief == :made(:ruined, "child")
+  expect reaction.reasons.map(reason => letters(reason.clips)) == ["B", "D", "C", "AD"]
+}
 
-  while viewer.quirk is :forgetful and seen.size > 3 { _ = seen.remove(0) }
-
-  var state: clips.State? = none, change_at: Int? = none, faces = List<(Int, Text, Bool)>()
-  for place, clip in seen {
-    if clip.subject is :face(name, looks_guilty) { faces.push((place, name, looks_guilty)) }
-    if clip.subject is :thing(now) {
-      if state is not none and state != now { change_at = place }
-      state = now
-    }
-  }
-
-  (some(at), some(ending)) = (change_at, state) else return :nothing_happened
-  picked = match viewer.hunch {
-    :last_face => faces.reversed()
-    :first_face => faces
-    :face_before => faces.filter(face => face.0 < at).reversed()
-    :face_after => faces.filter(face => face.0 > at)
-    :guilty_look => faces.filter(face => face.2)
-    :most_seen => faces.filter(face => faces.all(other => {
-      other.1 == face.1 or faces.count(f => f.1 == other.1) < faces.count(f => f.1 == face.1)
-    }))
-  }
-
-  :made(ending, picked.first().map(face => face.1))
+fn every_viewer() -> List<Viewer> {
+  Hunch.all.flat_map(hunch => Patience.all.flat_map(patience => {
+    Quirk.all.map(quirk => Viewer { name: "Ann", hunch, patience, quirk })
+  }))
 }
 
 test "every kind of viewer agrees with a plain model" (shots: List<Shot>) {
   shown = video_of(shots)
-  for hunch in Hunch.all {
-    for patience in Patience.all {
-      for quirk in Quirk.all {
-        viewer = Viewer { name: "Ann", hunch, patience, quirk }
-        expect react(viewer, shown).belief == model_belief(viewer, shown)
-      }
-    }
+  for viewer in every_viewer() {
+    reaction = react(viewer, shown)
+    expected = model.outcome(viewer, shown)
+    expect reaction.belief == expected.belief
+    expect reaction.reasons == expected.reasons
+    expect shown[reaction.visit.start..reaction.visit.end] == expected.seen
+    expect shown[reaction.remembers_from..reaction.visit.end] == expected.recalled
+    expect reaction.visit.has_left == expected.has_left
+  }
+}
+
+test "the clips given for a belief would convince a like mind by themselves" (shots: List<Shot>) {
+  shown = video_of(shots)
+  for viewer in every_viewer() {
+    reaction = react(viewer, shown)
+    grounds = reaction.reasons.filter(reason => reason.thought is not :left(_))
+    evidence = shown.filter(clip => grounds.any(reason => reason.clips.has(clip)))
+    expect react(Viewer { name: "Bob", hunch: viewer.hunch }, evidence).belief == reaction.belief
   }
 }

@@ -1,6 +1,6 @@
 // Viewers' habits, and how much of a video each one watches.
 import ./clips { Clip }
-import ./habits { arrival, departure, has_had_enough, leaves, sees }
+import ./habits { arrival, departure, drove_away, has_had_enough, leaves, sees }
 
 // How a viewer decides who did it. The change is the shot in which the thing is first seen ruined,
 // or first seen whole again.
@@ -43,6 +43,7 @@ pub data Visit { start: Size, end: Size, has_left: Bool } where start <= end
 // Returns the clips that make a viewer leave right after seeing `seen`, or none if they stay.
 pub fn Patience.last_straw(self, seen: [Clip]) -> List<Clip>? {
   claim if result is some(straw) { straw.all(clip => seen.has(clip)) }
+  claim if result is some(straw) { straw == drove_away(self, seen) }
   claim if seen.is_empty() or not has_had_enough(self, seen[..seen.size - 1]) {
     (result is not none) == has_had_enough(self, seen)
   }
