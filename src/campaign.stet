@@ -1,12 +1,15 @@
 // The levels that are made by hand. Each brings in a habit or a trick that the later ones build on.
 import ./footage { Shot }
-import ./level { Level }
+import ./level { Level, is_within_limits }
 import ./regulars { Regular }
 
 // The shots are lettered from A as they're listed, and the goals come from showing them in `order`.
 fn make(title: Str, brief: Str, shots: [Shot], audience: [Regular], order: Str) -> Level {
+  proved require is_within_limits(shots.size, audience.size)
+
   viewers = audience.map(regular => regular.viewer())
-  Level.new(title, brief, shots[0].story, footage.as_clips(shots), viewers, order)
+  Level.of(title, brief, shots[0].story, footage.as_clips(shots), viewers, order)
+    else panic("{title} is won before a clip has moved")
 }
 
 pub fn levels() -> List<Level> {

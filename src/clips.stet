@@ -22,6 +22,10 @@ pub fn Clip.state(self) -> State? {
   if @subject is :thing(state) { state } else { none }
 }
 
+pub spec fn are_lettered_from_a(clips: [Clip]) -> Bool {
+  every place, clip in clips { Int(clip.letter) == 'A' + place }
+}
+
 // Spells out an order, as in "BCDA".
 pub fn letters(clips: [Clip]) -> Text { clips.map(clip => "{clip.letter}").join("") }
 

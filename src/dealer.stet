@@ -19,16 +19,13 @@ const briefs: List<Text> = [
 
 // Draws levels until one makes a good puzzle.
 pub fn deal(edit rng: Rng) -> Level {
-  claim not result.is_won_by(result.clips)
-
   loop {
-    level = draw(edit rng)
-    if is_a_dispute(level) and not level.is_won_by(level.clips) and is_hard(level) { return level }
+    if draw(edit rng) is some(level) and is_a_dispute(level) and is_hard(level) { return level }
   }
 }
 
 // Takes six or seven shots of one story, and three viewers, and sees what they make of a shuffle.
-fn draw(edit rng: Rng) -> Level {
+fn draw(edit rng: Rng) -> Level? {
   story = Story.all[rng.below(Story.all.size)]
   shots = rng.sample(Shot.all.filter(shot => shot.story == story), rng.between(6, 7))
   opening = footage.as_clips(shots)
@@ -36,7 +33,7 @@ fn draw(edit rng: Rng) -> Level {
   rng.shuffle(edit answer)
   audience = rng.sample(Regular.all, 3).map(regular => regular.viewer())
   brief = briefs[rng.below(briefs.size)]
-  Level.new("The {story.thing} affair", brief, story, opening, audience, letters(answer))
+  Level.of("The {story.thing} affair", brief, story, opening, audience, letters(answer))
 }
 
 // No two viewers may agree, and at most one may have nobody to name.

@@ -1,5 +1,5 @@
 // Every shot that a level can use.
-import ./clips { Clip, Subject }
+import ./clips { Clip, Subject, are_lettered_from_a }
 import ./stories { Story }
 
 pub table Shot   | story: Story | caption: Str                           | subject: Subject              | is_dull: Bool {
@@ -67,6 +67,7 @@ pub table Shot   | story: Story | caption: Str                           | subje
 // Letters the shots from A, in the order given.
 pub fn as_clips(shots: [Shot]) -> List<Clip> {
   require shots.size <= 26
+  claim result.size == shots.size and are_lettered_from_a(result)
 
   List.filled_by(shots.size, place => {
     shot = shots[place]

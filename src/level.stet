@@ -1,6 +1,6 @@
 // A level: some clips, an audience, and what each viewer has to end up believing.
 import ./beliefs { Belief }
-import ./clips { Clip }
+import ./clips { Clip, are_lettered_from_a }
 import ./reactions { react }
 import ./stories { Story }
 import ./viewers { Viewer }
@@ -16,31 +16,43 @@ pub type Level {
   pub readonly answer: List<Clip>,
   pub readonly goals: List<Goal>,
 }
-  // With fewer, a latecomer would see nothing to comment on.
-  claim @clips.size >= 2
-  // Every level can be won.
+  claim is_within_limits(@clips.size, @goals.size)
+  // A letter stands for just one clip, and none is H, which is the key for a hint.
+  claim are_lettered_from_a(@clips)
+  claim @clips.all_distinct(clip => clip.letter)
+    and every clip in @clips { 'A' <= clip.letter <= 'G' }
+  // Every level can be won, but not before a clip has moved.
   claim is_permutation(@answer, @clips) and meets_all(@goals, @answer)
+  claim not meets_all(@goals, @clips)
+
+// Any more wouldn't fit in 80 by 24.
+pub spec fn is_within_limits(clip_count: Int, viewer_count: Int) -> Bool {
+  4 <= clip_count <= 7 and 1 <= viewer_count <= 3
+}
 
 pub spec fn meets_all(goals: [Goal], video: [Clip]) -> Bool {
   every goal in goals { react(goal.viewer, video).belief == goal.belief }
 }
 
 // Nobody writes a level's goals. They're what its audience believes after seeing the clips in
-// `order`, which is spelled as in "BCDA".
-pub fn Level.new(
+// `order`, which is spelled as in "BCDA". There's no level if they'd believe the same of `clips`.
+pub fn Level.of(
   title: Str,
   brief: Str,
   story: Story,
   clips: [Clip],
   audience: [Viewer],
   order: Str,
-) -> Level {
-  require clips.size >= 2
-  claim result.clips == clips and result.goals.map(goal => goal.viewer) == audience
+) -> Level? {
+  proved require is_within_limits(clips.size, audience.size), are_lettered_from_a(clips)
+  claim if result is some(level) {
+    level.clips == clips and level.goals.map(goal => goal.viewer) == audience
+  }
 
   answer =
     clips.sorted_by(clip => order.char_list().find(clip.letter) else panic("a clip has no place"))
   goals = audience.map(viewer => Goal { viewer, belief: react(viewer, answer).belief })
+  if goals.all(goal => goal.is_met_by(clips)) { return none }
   Level { title, brief, story, clips, answer, goals }
 }
 

@@ -1,9 +1,16 @@
 import ./clips { every_order, letters }
 import ./samples { video }
 
-fn two_minds() -> Level {
+fn level_for(order: Str) -> Level? {
   audience = [Viewer { name: "Ann", hunch: :last_face }, Viewer { name: "Bob", hunch: :first_face }]
-  Level.new("Two minds", "", :cake, video("dog! whole ruined child"), audience, "DBCA")
+  Level.of("Two minds", "", :cake, video("dog! whole ruined child"), audience, order)
+}
+
+fn two_minds() -> Level { level_for("DBCA") else panic("it starts out won") }
+
+test "there's no level if the opening order would already win" {
+  expect level_for(each("ABCD", "BADC")) is none
+  expect level_for(each("ACBD", "BCDA")) is not none
 }
 
 test "the goals are what the audience makes of the answer" {

@@ -52,6 +52,15 @@ test "arrows, j and k, or a letter and a digit move a clip" {
   expect screen_after(each(" \x1b[B\x1b[B\x1b[B\x1b[A", " jjjk", "a3", "A3")).contains("3 [A]")
 }
 
+test "each letter and digit of the largest level works, and none is another key's" {
+  (letter, place) = (each(0..7), each(0..7))
+  var player = Player.new()
+  _ = player.press("n".repeat(11) + "{"abcdefg".char_list()[letter]}{place + 1}")
+  round = player.app.round()
+  expect round.cut.clips[place] == round.level.clips[letter]
+  expect player.app.current == 11 and player.app.page is :desk and round.hints == 0
+}
+
 test "a screening brings comments, which stay while the player recuts" {
   comment = "“The child ate the cake! First cake [B], then crumbs [C]."
   expect screen_after("\r\r").contains(comment) and screen_after("\r\r").contains("✗ Ada")
