@@ -19,6 +19,10 @@ const briefs: List<Text> = [
 
 // Draws levels until one makes a good puzzle.
 pub fn deal(edit rng: Rng) -> Level {
+  // No two viewers have the same goal, and at least two of the goals name somebody.
+  claim result.goals.all_distinct(goal => goal.belief)
+  claim result.goals.count(goal => goal.belief is :made(_, some(_))) >= 2
+
   loop {
     if draw(edit rng) is some(level) and is_a_dispute(level) and is_hard(level) { return level }
   }
@@ -26,6 +30,8 @@ pub fn deal(edit rng: Rng) -> Level {
 
 // Takes six or seven shots of one story, and three viewers, and sees what they make of a shuffle.
 fn draw(edit rng: Rng) -> Level? {
+  claim if result is some(level) { level.goals.size == 3 }
+
   story = Story.all[rng.below(Story.all.size)]
   shots = rng.sample(Shot.all.filter(shot => shot.story == story), rng.between(6, 7))
   opening = footage.as_clips(shots)
@@ -38,6 +44,10 @@ fn draw(edit rng: Rng) -> Level? {
 
 // No two viewers may agree, and at most one may have nobody to name.
 fn is_a_dispute(level: Level) -> Bool {
+  claim if result {
+    level.goals.count(goal => goal.belief is :made(_, some(_))) >= level.goals.size - 1
+  }
+
   wanted = level.goals.map(goal => goal.belief)
   wanted.all(belief => wanted.count(other => other == belief) == 1)
     and wanted.count(belief => belief is not :made(_, some(_))) <= 1

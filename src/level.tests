@@ -31,3 +31,9 @@ test "every order with the right beliefs wins, and no other" {
 test "no order is tried twice" {
   expect Set.of(every_order(video("a b c d e")).map(letters)).size == 120
 }
+
+test "every order of the largest level is tried, with each clip once" {
+  orders = every_order(video("a b c d e f g")).map(letters)
+  expect orders.size == 5040 and Set.of(orders).size == 5040
+  expect orders.all(order => order.char_list().sorted() == "ABCDEFG".char_list())
+}
