@@ -17,6 +17,15 @@ pub type App {
 }
   claim @current < @rounds.size
 
+  // No level or win is ever lost, and the levels that aren't open are left as they were.
+  claim every method {
+    @rounds.size >= (old @rounds).size and every index, round in old @rounds {
+      @rounds[index].level == round.level
+        and (@rounds[index].has_been_won or not round.has_been_won)
+        and (index == old @current or @rounds[index] == round)
+    }
+  }
+
 // The seed only chooses which levels are dealt after the campaign's.
 pub fn App.new(seed: Int) -> App {
   App { rounds: campaign.levels().map(level => Round.new(level)), rng: random.new(seed) }

@@ -18,15 +18,32 @@ pub type Round {
   // The player's video always has each of the level's clips once.
   claim is_permutation(@cut.clips, @level.clips)
   claim @hints <= @level.answer.size
+  // Comments are about an order of those same clips, and what plays is the cut that's shown.
+  claim if @screened is some(video) { is_permutation(video, @level.clips) }
+  claim if @playhead is some(place) { @screened == @cut.clips and place < @cut.clips.size }
+
+  // Only a screening brings new comments.
+  claim every method {
+    @screened == old @screened or (@screened == @cut.clips and @screenings > old @screenings)
+  }
+
+  // Only screening a cut that meets the goals wins the level, and then it stays won.
+  claim every method {
+    @level == old @level
+      and @has_been_won
+        == (old @has_been_won
+          or (@screenings > old @screenings and meets_all(@level.goals, @cut.clips)))
+  }
 
 pub fn Round.new(level: Level) -> Round {
   claim not result.has_been_won and result.cut.clips == level.clips
+  claim result.level == level and result.screened is none
 
   Round { level, cut: Cut.new(level.clips) }
 }
 
 pub fn Round.move(edit self, move: Move) {
-  claim @has_been_won == old @has_been_won
+  claim @has_been_won == old @has_been_won and @screened == old @screened
 
   @skip_playback()
   @cut.apply(move)
@@ -58,9 +75,18 @@ pub fn Round.take_hint(edit self) {
 
 pub fn Round.hinted_clips(self) -> [Clip] { @level.answer[..@hints] }
 
+// As much of the last screening as has played.
+pub spec fn Round.played(self) -> [Clip] {
+  video = @screened else return []
+  if @playhead is some(place) { video[..=place] } else { video }
+}
+
 // Returns each viewer's reaction to as much of the last screening as has played, and nothing before
 // the first screening.
 pub fn Round.reactions(self) -> List<Reaction> {
+  claim result.size == if @screened is none { 0 } else { @level.goals.size }
+  claim every index, reaction in result { reaction == react(@level.goals[index].viewer, @played()) }
+
   video = @screened else return []
   played = if @playhead is some(place) { video[..=place] } else { video[..] }
   @level.goals.map(goal => react(goal.viewer, played))
