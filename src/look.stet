@@ -24,6 +24,23 @@ pub fn clip_style(clip: Clip) -> Style {
   }
 }
 
+// How a clip is named, both in the video and in the comments that point to it.
+pub fn pointer(clip: Clip) -> Run {
+  claim is_pointer_to(result, clip)
+
+  run("[{clip.letter}]", clip_style(clip))
+}
+
+pub spec fn is_pointer_to(drawn: Run, clip: Clip) -> Bool { drawn.text == "[{clip.letter}]" }
+
+// Two clips with different letters can't be taken for each other.
+pub proof fn a_pointer_names_one_letter(drawn: Run, one: Clip, other: Clip) {
+  require 'A' <= one.letter <= 'G', 'A' <= other.letter <= 'G'
+  require is_pointer_to(drawn, one), is_pointer_to(drawn, other)
+
+  claim one.letter == other.letter
+}
+
 // A rule across the screen, with a title at its left and a note at its right.
 pub fn heading(title: Str, note: Str) {
   ui.canvas(height: :fixed(1), (edit frame) => {

@@ -2,28 +2,65 @@
 import extra/term_ui as ui
 import extra/tui { Run, Style }
 import ./clips { Clip, letters }
-import ./look { run }
+import ./habits { leaves, sees }
+import ./look { is_pointer_to, run }
 import ./reactions { Reaction }
 import ./round { Round }
+import ./viewers { Viewer }
 
 const tag_width = 20
 const viewer_width = 4
 
+// What's drawn for one clip. `marks` has one for each viewer, or none at all.
+data Row { clip: Clip, caption: List<Run>, marks: List<Run> }
+
 pub fn show(round: Round) {
-  goals = round.level.goals
-  names = goals.map(goal => goal.viewer.name.pad_start(viewer_width)).join("")
+  names = round.level.goals.map(goal => goal.viewer.name.pad_start(viewer_width)).join("")
+  look.heading(title(round), if round.is_up_to_date() { names } else { "" })
+  for row in rows(round) {
+    ui.row(() => {
+      ui.styled_text(row.caption, wraps: false, width: :fill)
+      ui.label(" {tags(row.clip)}", style: look.clip_style(row.clip), width: :fixed(tag_width))
+      ui.styled_text(row.marks, wraps: false, width: :fixed(names.size))
+    })
+  }
+}
+
+fn rows(round: Round) -> List<Row> {
+  // Each clip of the cut is drawn in its place, under its own letter.
+  claim result.size == round.cut.clips.size
+  claim every place, row in result {
+    row.clip == round.cut.clips[place]
+      and row.caption.any(drawn => is_pointer_to(drawn, row.clip))
+      and row.caption.any(drawn => drawn.text == row.clip.caption)
+  }
+
+  // Marks are only drawn beside the order that was screened, and tell what each viewer saw of it.
+  claim every row in result {
+    row.marks.size == if round.screened == round.cut.clips { round.level.goals.size } else { 0 }
+  }
+
+  claim every place, row in result {
+    every index, drawn in row.marks {
+      is_right_mark(drawn.text, round.level.goals[index].viewer, round.played(), place)
+    }
+  }
 
   // Once a clip has moved, the marks would no longer line up with what was screened.
   watched = if round.is_up_to_date() { round.reactions() } else { [] }
-  look.heading(title(round), if watched.is_empty() { "" } else { names })
-  for place, clip in round.cut.clips {
-    ui.row(() => {
-      ui.styled_text(caption(round, place, clip), wraps: false, width: :fill)
-      ui.label(" {tags(clip)}", style: look.clip_style(clip), width: :fixed(tag_width))
-      marks = watched.map(reaction => mark(reaction, place))
-      ui.styled_text(marks, wraps: false, width: :fixed(names.size))
-    })
-  }
+  List.filled_by(round.cut.clips.size, place => {
+    clip = round.cut.clips[place]
+    marks = watched.map(reaction => mark(reaction, place))
+    Row { clip, caption: caption(round, place, clip), marks }
+  })
+}
+
+// What the key under the video says of each mark, in terms of the viewer's stated habits.
+spec fn is_right_mark(text: Str, viewer: Viewer, video: [Clip], place: Int) -> Bool {
+  if not sees(viewer, video, place) { return text == "    " }
+  if leaves(viewer, video) and not sees(viewer, video, place + 1) { return text == "  × " }
+  is_forgotten = viewer.quirk is :forgetful and sees(viewer, video, place + 3)
+  if is_forgotten { text == "  ○ " } else { text == "  ● " }
 }
 
 fn title(round: Round) -> Text {
@@ -38,7 +75,8 @@ fn caption(round: Round, place: Size, clip: Clip) -> List<Run> {
   [
     run("{pointer} ", look.accent),
     run("{place + 1} ", look.faint),
-    run("[{clip.letter}] ", look.clip_style(clip)),
+    look.pointer(clip),
+    run(" "),
     run(clip.caption, style),
   ]
 }
