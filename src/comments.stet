@@ -11,10 +11,20 @@ pub data Phrase { lead: Text, clips: List<Clip>, tail: Text }
 
 pub data Comment { headline: Text, phrases: List<Phrase> }
 
+pub spec fn pointed_to(phrases: [Phrase]) -> [Clip] { phrases.flat_map(phrase => phrase.clips) }
+
+pub spec fn cited_by(reasons: [Reason]) -> [Clip] { reasons.flat_map(reason => reason.clips) }
+
 pub fn write(story: Story, reaction: Reaction) -> Comment uses nothing {
   // A comment points to exactly the clips that the viewer's reasons rest on.
   claim result.phrases.size == reaction.reasons.size
   claim every index, phrase in result.phrases { phrase.clips == reaction.reasons[index].clips }
+  claim pointed_to(result.phrases) == cited_by(reaction.reasons) by {
+    flat_map_same(result.phrases, phrase => phrase.clips, reaction.reasons, reason => reason.clips)
+  }
+
+  claim result.headline.starts_with(story.statement(reaction.belief))
+  claim every phrase in result.phrases { not phrase.tail.starts_with("[") }
 
   mark = if reaction.belief is :made(_, some(_)) { "!" } else { "." }
   Comment {

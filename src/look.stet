@@ -33,12 +33,21 @@ pub fn pointer(clip: Clip) -> Run {
 
 pub spec fn is_pointer_to(drawn: Run, clip: Clip) -> Bool { drawn.text == "[{clip.letter}]" }
 
-// Two clips with different letters can't be taken for each other.
-pub proof fn a_pointer_names_one_letter(drawn: Run, one: Clip, other: Clip) {
-  require 'A' <= one.letter <= 'G', 'A' <= other.letter <= 'G'
-  require is_pointer_to(drawn, one), is_pointer_to(drawn, other)
+// Where the letters all differ, no clip can be taken for another.
+pub proof fn a_pointer_names_one_place(drawn: Run, video: [Clip]) {
+  require video.all_distinct(clip => clip.letter), every clip in video { 'A' <= clip.letter <= 'G' }
 
-  claim one.letter == other.letter
+  claim every place, one in video {
+    every other_place, other in video {
+      if is_pointer_to(drawn, one) and is_pointer_to(drawn, other) { place == other_place }
+    }
+  }
+
+  prove every one in video {
+    every other in video {
+      if is_pointer_to(drawn, one) and is_pointer_to(drawn, other) { one.letter == other.letter }
+    }
+  }
 }
 
 // A rule across the screen, with a title at its left and a note at its right.

@@ -49,6 +49,18 @@ fn reflect(viewer: Viewer, visit: Visit, seen: [Clip]) -> Reaction {
   Reaction { visit, remembers_from: visit.start + forgotten, belief: conclusion.belief, reasons }
 }
 
+// A viewer holds a belief exactly when it follows from their stated habits.
+pub proof fn believes_what_follows(viewer: Viewer, video: [Clip], belief: Belief) {
+  spec recalled = recalled_by(viewer, video)
+  claim if react(viewer, video) returns reaction {
+    (reaction.belief == belief) == follows(belief, viewer.hunch, recalled)
+  }
+
+  if react(viewer, video) returns reaction and follows(belief, viewer.hunch, recalled) {
+    habits.one_belief_follows(reaction.belief, belief, viewer.hunch, recalled)
+  }
+}
+
 // Once a viewer has left, the rest of the video can be anything at all, of any length.
 pub proof fn clips_after_leaving_change_nothing(viewer: Viewer, video: [Clip], other: [Clip]) {
   spec visit = viewer.visit(video)
