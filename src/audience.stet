@@ -73,6 +73,10 @@ fn cards(round: Round) -> List<Card> {
     }
   }
 
+  // The banner for a win comes exactly when the cut that's shown has a ✓ from everybody.
+  claim round.is_triumph()
+    == (round.screened == round.cut.clips and every card in result { card.sign.text == "✓ " })
+
   responses = round.reactions()
   List.filled_by(round.level.goals.size, index => {
     goal = round.level.goals[index]

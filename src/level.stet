@@ -1,6 +1,7 @@
 // A level: some clips, an audience, and what each viewer has to end up believing.
 import ./beliefs { Belief }
 import ./clips { Clip, are_lettered_from_a }
+import ./habits { follows, recalled_by }
 import ./reactions { react }
 import ./stories { Story }
 import ./viewers { Viewer }
@@ -30,8 +31,11 @@ pub spec fn is_within_limits(clip_count: Int, viewer_count: Int) -> Bool {
   4 <= clip_count <= 7 and 1 <= viewer_count <= 3
 }
 
+// Whether every viewer's stated habits lead them to their goal.
 pub spec fn meets_all(goals: [Goal], video: [Clip]) -> Bool {
-  every goal in goals { react(goal.viewer, video).belief == goal.belief }
+  every goal in goals {
+    follows(goal.belief, goal.viewer.hunch, recalled_by(goal.viewer, video))
+  }
 }
 
 // Nobody writes a level's goals. They're what its audience believes after seeing the clips in
@@ -56,7 +60,12 @@ pub fn Level.of(
   Level { title, brief, story, clips, answer, goals }
 }
 
-pub fn Goal.is_met_by(self, video: [Clip]) -> Bool { react(@viewer, video).belief == @belief }
+pub fn Goal.is_met_by(self, video: [Clip]) -> Bool {
+  claim result == follows(@belief, @viewer.hunch, recalled_by(@viewer, video))
+
+  proof reactions.believes_what_follows(@viewer, video, @belief)
+  react(@viewer, video).belief == @belief
+}
 
 // Any order that gets the right beliefs wins, and not just the level's own answer.
 pub fn Level.is_won_by(self, video: [Clip]) -> Bool {
