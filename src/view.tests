@@ -1,7 +1,9 @@
 // A Session runs the view with no terminal. One Enter screens the video, and a second skips to the
 // comments.
-import ./clips { letters }
+import ./clips { Clip, letters }
 import ./desk { time_per_clip }
+import ./level { Goal, Level }
+import ./model
 
 type Player { app: App, session: ui.Session }
 
@@ -178,4 +180,153 @@ test "an order gets the same reactions, whatever was screened in between" (
 
   again = player.press(keys_for(opening) + "\r\r")
   expect again.cut_text("Audience").1 == first.cut_text("Audience").1 and again.contains("“")
+}
+
+// What the screen should be showing. `played` counts clips, while a screening is still on.
+data Expected {
+  cut: List<Clip>,
+  screened: List<Clip>? = none,
+  played: Int? = none,
+  is_won: Bool = false,
+}
+
+type Step = send(clip: u8, place: u8) | copy_answer | enter | watch_a_clip | look_at_menu
+
+// Takes the step both on the keyboard and in what's expected, and returns the screen.
+fn Player.take_step(edit self, step: Step, level: Level, edit expected: Expected) -> Text {
+  played = expected.played.take()
+  match step {
+    :send(clip, place) => {
+      moved = expected.cut.remove(clip % level.clips.size)
+      expected.cut.insert(place % level.clips.size, moved)
+      @press("{moved.letter.lower_ascii()}{place % level.clips.size + 1}")
+    }
+    :copy_answer => {
+      expected.cut = level.answer
+      @press(keys_for(letters(level.answer)))
+    }
+    :enter => {
+      if played is none {
+        (expected.screened, expected.played) = (expected.cut, 1)
+        if level.goals.all(goal => is_met(goal, expected.cut)) { expected.is_won = true }
+      }
+
+      @press("\r")
+    }
+    :watch_a_clip => {
+      if played is some(count) and count < level.clips.size { expected.played = count + 1 }
+      @wait(time_per_clip)
+    }
+    :look_at_menu => @press("l\r")
+  }
+}
+
+fn is_met(goal: Goal, video: [Clip]) -> Bool {
+  model.outcome(goal.viewer, video).belief == goal.belief
+}
+
+// Returns what should follow the clip's caption, with single spaces: its tags, and then its marks.
+fn expected_row_end(level: Level, expected: Expected, clip: Clip) -> Text {
+  var words: List<Text> = [
+    match clip.subject {
+      :thing(:whole) => "whole"
+      :thing(:ruined) => "ruined"
+      :scenery => "scenery"
+      :face(name, _) => name.trim_prefix("The ")
+    },
+  ]
+  if clip.subject is :face(_, true) { words.push("guilty") }
+  if clip.is_dull { words.push("dull") }
+
+  var row = " {words.join(", ")}".pad_end(20)
+  if expected.screened != expected.cut { return row.trim() }
+  for goal in level.goals {
+    outcome = model.outcome(goal.viewer, expected.cut[..expected.played else expected.cut.size])
+    row.add(
+      if outcome.has_left and outcome.seen.last() == clip {
+        "  × "
+      } else if outcome.recalled.has(clip) {
+        "  ● "
+      } else if outcome.seen.has(clip) {
+        "  ○ "
+      } else {
+        "    "
+      }
+    )
+  }
+
+  row.trim()
+}
+
+fn expect_video(screen: Str, level: Level, expected: Expected) {
+  rows = screen.lines()
+  top = rows.find_where(row => row.contains("Your cut")) else panic("no video in {screen}")
+  names = level.goals.map(goal => goal.viewer.name).join(" ")
+  expect rows[top].contains(names) == (expected.screened == expected.cut)
+  for place, clip in expected.cut {
+    (_, rest) = rows[top + 1 + place].cut_text("{place + 1} [{clip.letter}] {clip.caption}")
+    expect rest?.trim() == expected_row_end(level, expected, clip)
+  }
+}
+
+fn expect_viewer(screen: Str, level: Level, expected: Expected, goal: Goal) {
+  rows = screen.lines().map(row => row.trim())
+  intro = "{goal.viewer.name} {goal.viewer.habits()}"
+  top = rows.find_where(row => row.ends_with(intro)) else panic("no {intro} in {screen}")
+  sign = rows[top].trim_suffix(intro)
+  said = "{rows[top + 2]} {rows[top + 3]}".trim()
+  expect rows[top + 1] == "Must believe: {level.story.statement(goal.belief)}"
+
+  video = expected.screened else {
+    expect sign == "" and said == "No comment yet."
+    return
+  }
+
+  outcome = model.outcome(goal.viewer, video[..expected.played else video.size])
+  belief = level.story.statement(outcome.belief)
+  if expected.played is not none {
+    thought = if outcome.has_left { "Left thinking: {belief}" } else { "Thinks so far: {belief}" }
+    expect sign == "" and said == if outcome.seen.is_empty() { "Not here yet." } else { thought }
+    return
+  }
+
+  pointers = said.split('[').list()[1..].map(rest => rest[..1]).join("")
+  expect sign == if outcome.belief == goal.belief { "✓ " } else { "✗ " }
+  expect said.starts_with("“{belief}") and said.ends_with("”")
+  expect pointers == letters(outcome.reasons.flat_map(reason => reason.clips))
+}
+
+// Plays the level that's open, and reads the whole screen after each step.
+fn Player.follow_model(edit self, steps: [Step]) {
+  level = copy @app.round().level
+  var expected = Expected { cut: level.clips }
+  for step in steps {
+    screen = @take_step(step, level, edit expected)
+    expect_video(screen, level, expected)
+    for goal in level.goals { expect_viewer(screen, level, expected, goal) }
+
+    has_ended = expected.played is none
+    is_current = expected.screened == expected.cut
+    all_agree = level.goals.all(goal => is_met(goal, expected.cut))
+    expect screen.contains("That's a wrap") == (has_ended and is_current and all_agree)
+    expect screen.contains("✓ won") == (has_ended and expected.is_won)
+    if expected.screened is some(video) {
+      expect screen.contains("your last screening, {letters(video)}") == not is_current
+    }
+  }
+}
+
+test "the screen agrees with a plain model" (seed: Int, level: u8, steps: List<Step>) {
+  var player = Player { app: App.new(seed), session: ui.Session.new((80, 24)) }
+  _ = player.press("\r" + "n".repeat(level % 14))
+  player.follow_model(steps.first_items(30))
+}
+
+test "each level's screen agrees with the model through a screening, a win and a recut" {
+  var player = Player.new()
+  _ = player.press("n".repeat(each(0..14)))
+  screening: List<Step> = [Step.enter] + List.filled(7, Step.watch_a_clip)
+  player.follow_model(
+    screening + [:copy_answer] + screening + [:send(0, 2), :look_at_menu, :enter, :enter]
+  )
 }
