@@ -30,3 +30,7 @@ test "dealt levels vary" {
   expect Set.of(levels.map(level => level.title)).size == Story.all.size
   expect Set.of(levels.map(level => level.clips.size)) == Set.of([6, 7])
 }
+
+test "every brief fits on a line of 80 columns, between the margins" {
+  expect each(briefs).char_count() <= 78
+}

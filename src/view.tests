@@ -105,9 +105,18 @@ test "every level fits in 80 by 24 without scrolling" {
   var player = Player.new()
   for round in App.new(0).rounds {
     screen = player.press("\r\r")
-    expect screen.contains(round.level.brief)
-      and not screen.contains("┃")
-      and not screen.contains("…")
+    expect screen.contains(round.level.brief) and fits(screen)
+    _ = player.press("n")
+  }
+}
+
+// Whether there's no scroll bar, and nothing is cut short.
+fn fits(screen: Str) -> Bool { not screen.contains("┃") and not screen.contains("…") }
+
+test "every level still fits when more rows make room for gaps" {
+  var player = Player.new((80, each(25..=29)))
+  for _ in 0..14 {
+    expect fits(player.press("\r\r"))
     _ = player.press("n")
   }
 }
@@ -155,9 +164,7 @@ test "r in the menu, or n on the last level, deals a new one that can be won" {
   for number in 14..30 {
     expect player.press("n").contains("Level {number}: The ")
     screen = player.press(keys_for(letters(player.app.round().level.answer)) + "\r\r")
-    expect screen.contains("That's a wrap")
-      and not screen.contains("┃")
-      and not screen.contains("…")
+    expect screen.contains("That's a wrap") and fits(screen)
   }
 }
 
@@ -188,9 +195,16 @@ data Expected {
   screened: List<Clip>? = none,
   played: Int? = none,
   is_won: Bool = false,
+  hints: Int = 0,
 }
 
-type Step = send(clip: u8, place: u8) | copy_answer | enter | watch_a_clip | look_at_menu
+type Step =
+  | send(clip: u8, place: u8)
+  | copy_answer
+  | enter
+  | watch_a_clip
+  | ask_for_hint
+  | look_at_menu
 
 // Takes the step both on the keyboard and in what's expected, and returns the screen.
 fn Player.take_step(edit self, step: Step, level: Level, edit expected: Expected) -> Text {
@@ -216,6 +230,10 @@ fn Player.take_step(edit self, step: Step, level: Level, edit expected: Expected
     :watch_a_clip => {
       if played is some(count) and count < level.clips.size { expected.played = count + 1 }
       @wait(time_per_clip)
+    }
+    :ask_for_hint => {
+      (expected.played, expected.hints) = (played, min(expected.hints + 1, level.clips.size))
+      @press("h")
     }
     :look_at_menu => @press("l\r")
   }
@@ -263,6 +281,7 @@ fn expect_video(screen: Str, level: Level, expected: Expected) {
   top = rows.find_where(row => row.contains("Your cut")) else panic("no video in {screen}")
   names = level.goals.map(goal => goal.viewer.name).join(" ")
   expect rows[top].contains(names) == (expected.screened == expected.cut)
+  expect rows[top].contains(" {letters(level.answer[..expected.hints])})") == (expected.hints > 0)
   for place, clip in expected.cut {
     (_, rest) = rows[top + 1 + place].cut_text("{place + 1} [{clip.letter}] {clip.caption}")
     expect rest?.trim() == expected_row_end(level, expected, clip)
@@ -302,6 +321,7 @@ fn Player.follow_model(edit self, steps: [Step]) {
   var expected = Expected { cut: level.clips }
   for step in steps {
     screen = @take_step(step, level, edit expected)
+    expect fits(screen)
     expect_video(screen, level, expected)
     for goal in level.goals { expect_viewer(screen, level, expected, goal) }
 
