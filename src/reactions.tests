@@ -60,3 +60,39 @@ test "the clips given for a belief would convince a like mind by themselves" (sh
     expect react(Viewer { name: "Bob", hunch: viewer.hunch }, evidence).belief == reaction.belief
   }
 }
+
+// Finds a viewer by the words that the player reads, so that those can't drift from the habits.
+fn viewer_who(habits: Str) -> Viewer {
+  every_viewer().first_where(viewer => viewer.habits() == habits) else panic("nobody {habits}")
+}
+
+fn blamed_by(hunch: Str) -> Text? {
+  shown = video("ann bob! eve whole cat ruined dan eve! fay")
+  :made(_, doer) = react(viewer_who("{hunch} Stays to the end."), shown).belief else return none
+  doer
+}
+
+test blamed_by {
+  "Picks the first face."             => "ann"
+  "Picks the first guilty look."      => "bob"
+  "Picks the face before the change." => "cat"
+  "Picks the face after the change."  => "dan"
+  "Picks the face seen most."         => "eve"
+  "Picks the last face."              => "fay"
+}
+
+fn letters_recalled_by(habits: Str) -> Text {
+  shown = video("dog~ ruined cat~ whole dog child")
+  reaction = react(viewer_who("Picks the last face. {habits}"), shown)
+  letters(shown[reaction.remembers_from..reaction.visit.end])
+}
+
+test letters_recalled_by {
+  "Leaves at the sight of ruin."                     => "AB"
+  "Leaves after two dull shots."                     => "ABC"
+  "Leaves after four clips."                         => "ABCD"
+  "Leaves at a face's second shot."                  => "ABCDE"
+  "Stays to the end."                                => "ABCDEF"
+  "Stays to the end. Misses clip 1."                 => "BCDEF"
+  "Stays to the end. Recalls only the last 3 clips." => "DEF"
+}
