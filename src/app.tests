@@ -10,3 +10,16 @@ test "a level is as it was left when the player comes back" {
   app.previous_level()
   expect letters(app.round().cut.clips) == "BCDA" and app.round().has_been_won
 }
+
+test "random levels differ from seed to seed, and from one to the next" {
+  var dealt = List<List<clips.Clip>>()
+  for seed in 0..3 {
+    var app = App.new(seed)
+    for _ in 0..3 {
+      app.deal_level()
+      dealt.push_unique(app.round().level.clips)
+    }
+  }
+
+  expect dealt.size == 9
+}
