@@ -141,12 +141,10 @@ fn quote(comment: Comment, headline_style: Style) -> List<Run> {
 
   var runs: List<Run> = [run("“"), run(comment.headline, headline_style)]
   for done, phrase in comment.phrases {
-    invariant runs.size >= 2 and runs[1].text == comment.headline
     invariant are_pointers_to(pointers_in(runs[2..]), pointed_to(comment.phrases[..done]))
 
     runs.push(run(if phrase.clips.is_empty() { " {phrase.lead}" } else { " {phrase.lead} " }))
     for count, clip in phrase.clips {
-      invariant runs.size >= 2 and runs[1].text == comment.headline
       invariant are_pointers_to(
         pointers_in(runs[2..]),
         pointed_to(comment.phrases[..done]) + phrase.clips[..count],

@@ -63,7 +63,6 @@ pub fn Level.of(
 pub fn Goal.is_met_by(self, video: [Clip]) -> Bool {
   claim result == follows(@belief, @viewer.hunch, recalled_by(@viewer, video))
 
-  proof reactions.believes_what_follows(@viewer, video, @belief)
   react(@viewer, video).belief == @belief
 }
 

@@ -42,12 +42,6 @@ pub proof fn a_pointer_names_one_place(drawn: Run, video: [Clip]) {
       if is_pointer_to(drawn, one) and is_pointer_to(drawn, other) { place == other_place }
     }
   }
-
-  prove every one in video {
-    every other in video {
-      if is_pointer_to(drawn, one) and is_pointer_to(drawn, other) { one.letter == other.letter }
-    }
-  }
 }
 
 // A rule across the screen, with a title at its left and a note at its right.

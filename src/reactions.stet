@@ -55,10 +55,6 @@ pub proof fn believes_what_follows(viewer: Viewer, video: [Clip], belief: Belief
   claim if react(viewer, video) returns reaction {
     (reaction.belief == belief) == follows(belief, viewer.hunch, recalled)
   }
-
-  if react(viewer, video) returns reaction and follows(belief, viewer.hunch, recalled) {
-    habits.one_belief_follows(reaction.belief, belief, viewer.hunch, recalled)
-  }
 }
 
 // Once a viewer has left, the rest of the video can be anything at all, of any length.
@@ -81,7 +77,6 @@ pub proof fn unseen_clips_change_nothing(viewer: Viewer, video: [Clip], other: [
   // The two videos agree on the whole visit, so the viewer leaves both at the same place.
   spec visit = viewer.visit(video)
   prove other[visit.start..visit.end] == video[visit.start..visit.end]
-  prove every end in visit.start..=visit.end { other[visit.start..end] == video[visit.start..end] }
   prove viewer.visit(other) == visit
 }
 
