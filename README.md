@@ -26,24 +26,44 @@ It's best in a terminal of 80 by 24 or more, and a smaller one scrolls. To win t
 | q | Quits. Nothing is saved |
 
 ## What's proved
-- Once a viewer has left, the rest of the video can't change their belief or their reasons.
-- Nobody believes in a change that they didn't see, or names a face that they didn't see.
-- Every comment points to a clip, and only to clips that its writer saw.
-- Every level, including a random one, has an order of its clips that meets all of its goals.
-- Screening a cut wins a level if every viewer then believes their goal, and not otherwise.
-- Moving clips never loses or doubles one.
+The claims take each habit's meaning from src/habits.stet, which restates the rules page and calls none of the game's code. They're about calls that return, so they don't rule out a panic.
+
+**Viewers,** for any video and any mix of habits:
+- A viewer sees, leaves, forgets, finds the change and picks a face just as their habits say.
+- Clips that a viewer didn't see, whether before they arrived or after they left, can't change their belief or their reasons.
+- Their belief, and their reasons for it, depend only on the clips that they still recall. A forgotten clip can only affect their leaving.
+- Nobody believes in a change, or names a face, that they didn't see or have forgotten.
+- A comment points to exactly the clips that are its reason: the two shots of the change, the faces that fit the hunch, and whatever drove its writer away. If nothing happened, it points to the shots of the thing that they recall, or if there are none, to all that they recall.
+
+**Levels,** including random ones:
+- A level has four to seven clips, with different letters from A to G, and one to three viewers.
+- It has an order of its clips that meets all of its goals.
+- Screening a cut wins it if every viewer then believes their goal. Nothing else does, and a win is never lost.
+- Moving clips never loses or doubles one, and playing one level leaves the others as they were.
+
+**The screen,** as far as the pieces of text that are built for each clip's row and for each viewer:
+- Each clip has its own letter and caption, in the order of the cut.
+- The marks ●, ○ and × show what each viewer saw, forgot and left at, and only appear beside the order that was screened.
+- Once a screening has ended, a viewer has a ✓ if it led them to their goal, and a ✗ if it didn't. The test for the winning banner passes exactly when the cut that's shown has a ✓ from everybody.
+- A comment's letters are those of its reasons' clips. There's at least one, and none is on a clip that its writer didn't see.
+- While you recut, the ✓, the ✗ and the comments are still those of the last screening, and their heading names that order.
 
 The compiler also checks that reactions and comments use no clock, chance or outside state, so the same order always gets the same ones.
 
-## What's only tested or checked
-- That each habit does what it says, including when a viewer leaves, is tested by examples and against a plain model.
-- The wording of comments, the keys, the hints and all that's drawn are tested. The tests win each of the twelve levels from the keyboard, and check that none starts out won.
-- A random level is checked as it's dealt: it mustn't start out won, and at most one order in 30 may win it. That dealing finds such a level is only tested.
+## What's checked as the game runs
+- No level starts out won. That's checked whenever one is made. A random one that fails is dealt again, and one of the twelve would stop the game as it starts.
+- In a random level, no two goals are the same, and at least two name somebody. At most one order in 30 may win it. Levels are dealt until one passes. It's proved that the rules on goals can't be skipped. The count of winning orders, and that dealing ever finds a level, are only tested.
+
+## What's only tested
+- **Words.** That a habit's description matches what it does, and the wording of beliefs and comments, are tested by examples. So is spelling out an order. Nothing compares the rules page's words with src/habits.stet, so change the two together.
+- **Layout and keys.** That the proved text lands in the right row, the tags, the hints and the thoughts during playback are tested by pressing generated keys and comparing the screen with a plain model, src/model.tests. The tests also win each of the twelve levels from the keyboard. No test looks at colors.
+- **Fitting in 80 by 24.** Every shot, brief and regular viewer is tried, and every shape of comment that a random level can get. That the list of shapes is complete is tested on generated videos.
 
 ## The code
 | In src/ | What it has |
 |-|-|
 | clips, viewers, beliefs, reactions, comments | How a viewer watches, concludes and comments |
+| habits, proofs/ | What each habit means, for the claims, and the longer proofs |
 | stories, footage, regulars, campaign | The words, the shots, the viewers and the twelve levels |
 | level, dealer | Goals and winning, and random levels |
 | cut, round, app | The state of the game |
