@@ -350,3 +350,20 @@ test "each level's screen agrees with the model through a screening, a win and a
     screening + [:copy_answer] + screening + [:send(0, 2), :look_at_menu, :enter, :enter]
   )
 }
+
+test "a narrow terminal shows each clip's letter" {
+  var player = Player.new((40, 24))
+  screen = player.press("n".repeat(11))
+  expect "ABCDEFG".char_list().all(letter => screen.contains("[{letter}]"))
+}
+
+test "a narrow terminal shows the hint" {
+  var player = Player.new((40, 24))
+  expect player.press("hhh").contains("DBC)")
+}
+
+test "a narrow terminal says whose marks are whose, and what they mean" {
+  var player = Player.new((50, 24))
+  screen = player.press("n".repeat(11) + "hhh\r\r")
+  expect screen.contains(each("Gus Max Ivy", "● saw  ○ saw but forgot"))
+}
