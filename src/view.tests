@@ -367,3 +367,56 @@ test "a narrow terminal says whose marks are whose, and what they mean" {
   screen = player.press("n".repeat(11) + "hhh\r\r")
   expect screen.contains(each("Gus Max Ivy", "● saw  ○ saw but forgot"))
 }
+
+// The smallest terminal that README.md allows.
+const min_columns = 30
+
+type Columns = Int where min_columns <= it < 80
+
+// Returns the screen's words, wherever they are. A line may break between pointers or at a hyphen.
+fn words_on(screen: Str) -> List<Text> {
+  text = screen.replace("─", " ").replace("-", " ").replace("][", "] [")
+  text.words().map(word => "{word}").sorted()
+}
+
+// Returns what's under the viewers' names, on each clip's row.
+fn marks_on(screen: Str, level: Level) -> List<Text> {
+  names = level.goals.map(goal => goal.viewer.name).join(" ")
+  rows = screen.lines()
+  top = rows.find_where(row => row.ends_with(names)) else return []
+  start = rows[top].char_count() - names.size
+  level.clips.map(clip => {
+    row = rows[top..].first_where(row => row.contains(" [{clip.letter}] ")) else panic("no clip")
+    row.pad_end(start).char_list()[start..].map(char => "{char}").join("")
+  })
+}
+
+// Plays a level in two terminals, which are too tall to scroll, and compares them after each step.
+fn expect_same_when_narrow(columns: Columns, level_index: Size, steps: [Step]) {
+  var wide = Player.new((80, 99)), narrow = Player.new((columns, 99))
+  _ = wide.press("n".repeat(level_index))
+  _ = narrow.press("n".repeat(level_index))
+  level = copy wide.app.round().level
+  var on_wide = Expected { cut: level.clips }, on_narrow = Expected { cut: level.clips }
+  for step in steps {
+    whole = wide.take_step(step, level, edit on_wide)
+    squeezed = narrow.take_step(step, level, edit on_narrow)
+    expect words_on(squeezed) == words_on(whole)
+    expect marks_on(squeezed, level) == marks_on(whole, level)
+  }
+
+  expect words_on(narrow.press("?")) == words_on(wide.press("?"))
+}
+
+test "a narrow terminal shows all that a wide one does" (
+  columns: Columns,
+  level: u8,
+  steps: List<Step>,
+) {
+  expect_same_when_narrow(columns, level % 14, steps.first_items(10))
+}
+
+test "the largest level loses nothing at any width, through hints, a win and a recut" {
+  steps = List.filled(6, Step.ask_for_hint) + [:copy_answer, :enter, :enter, :send(0, 2)]
+  expect_same_when_narrow(each(min_columns..80), 11, steps)
+}
