@@ -1,5 +1,6 @@
 // The page on which a level is played, and its keys.
 import extra/term_ui as ui
+import extra/tui { Run }
 import ./app { App }
 import ./audience
 import ./cut { Cut, Move }
@@ -32,16 +33,8 @@ pub fn show(edit app: App, rows: Size) {
 
 fn draw(app: App, rows: Size) {
   round = app.round()
-  ui.row(() => {
-    title = [run("Level {app.current + 1}: ", look.faint), run(round.level.title, look.accent)]
-    ui.styled_text(title, wraps: false, width: :fill)
-    if round.has_been_won and round.playhead is none { ui.label("✓ won  ", style: look.success) }
-    if round.hints > 0 {
-      ui.label("{round.hints.with_noun("hint", "hints")}, ", style: look.faint)
-    }
-
-    ui.label(round.screenings.with_noun("screening", "screenings"), style: look.faint)
-  })
+  title = [run("Level {app.current + 1}: ", look.faint), run(round.level.title, look.accent)]
+  look.spread(title, " ", score(round))
 
   gap = if has_room_for_gaps(round, rows) { 1 } else { 0 }
   ui.scroll("level {app.current}", takes_focus: false, () => ui.column(gap: gap, () => {
@@ -64,6 +57,16 @@ fn draw(app: App, rows: Size) {
     ("?", "rules"),
     ("q", "quit"),
   ])
+}
+
+fn score(round: Round) -> List<Run> {
+  var runs = List<Run>()
+  if round.has_been_won and round.playhead is none { runs.push(run("✓ won  ", look.success)) }
+  if round.hints > 0 {
+    runs.push(run("{round.hints.with_noun("hint", "hints")}, ", look.faint))
+  }
+
+  runs + [run(round.screenings.with_noun("screening", "screenings"), look.faint)]
 }
 
 // The largest level just fits in 24 rows, with four for each viewer and none to spare.

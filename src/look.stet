@@ -45,11 +45,22 @@ pub proof fn a_pointer_names_one_place(drawn: Run, video: [Clip]) {
 }
 
 // A rule across the screen, with a title at its left and a note at its right.
-pub fn heading(title: Str, note: Str) {
-  ui.canvas(height: :fixed(1), (edit frame) => {
-    frame.put(0, 0, "─".repeat(frame.columns), faint)
-    frame.put(frame.columns - tui.display_width(note), 0, note, faint)
-    frame.put(0, 0, "{title} ", strong)
+pub fn heading(title: Str, note: Str) { spread([run(title, strong)], "─", [run(note, faint)]) }
+
+// Draws text at each end of a row, with `filler` between. If they don't both fit, the one on the
+// right goes below.
+pub fn spread(left: [Run], filler: Str, right: [Run]) {
+  ui.with_size(height: :fit, (columns, _) => {
+    spare = columns - tui.row_width(left) - tui.row_width(right)
+    if spare > 0 {
+      return ui.styled_text(
+        left + [run(" {filler.repeat(spare - 1)}", faint)] + right,
+        wraps: false,
+      )
+    }
+
+    ui.styled_text(left)
+    if tui.row_width(right) > 0 { ui.styled_text(right, align: :right) }
   })
 }
 

@@ -11,19 +11,36 @@ import ./viewers { Viewer }
 const tag_width = 20
 const viewer_width = 4
 
-// What's drawn for one clip. `marks` has one for each viewer, or none at all.
-data Row { clip: Clip, caption: List<Run>, marks: List<Run> }
+// What's drawn for one clip. `label` has its place and letter, and `marks` has one for each viewer,
+// or none at all.
+data Row { clip: Clip, label: List<Run>, caption: Run, marks: List<Run> }
 
 pub fn show(round: Round) {
   names = round.level.goals.map(goal => goal.viewer.name.pad_start(viewer_width)).join("")
   look.heading(title(round), if round.is_up_to_date() { names } else { "" })
   for row in rows(round) {
     ui.row(() => {
-      ui.styled_text(row.caption, wraps: false, width: :fill)
-      ui.label(" {tags(row.clip)}", style: look.clip_style(row.clip), width: :fixed(tag_width))
+      ui.styled_text(row.label, wraps: false, width: :fixed(tui.row_width(row.label)))
+      describe(row)
       ui.styled_text(row.marks, wraps: false, width: :fixed(names.size))
     })
   }
+}
+
+// A clip's tags go beside its caption, or below it if that would leave the caption too little room.
+fn describe(row: Row) {
+  style = look.clip_style(row.clip)
+  ui.with_size(height: :fit, (columns, _) => {
+    if columns < 2 * tag_width {
+      ui.styled_text([row.caption])
+      ui.text(tags(row.clip), style: style)
+    } else {
+      ui.row(() => {
+        ui.styled_text([row.caption], width: :fill)
+        ui.label(" {tags(row.clip)}", style: style, width: :fixed(tag_width))
+      })
+    }
+  })
 }
 
 fn rows(round: Round) -> List<Row> {
@@ -31,8 +48,8 @@ fn rows(round: Round) -> List<Row> {
   claim result.size == round.cut.clips.size
   claim every place, row in result {
     row.clip == round.cut.clips[place]
-      and row.caption.any(drawn => is_pointer_to(drawn, row.clip))
-      and row.caption.any(drawn => drawn.text == row.clip.caption)
+      and row.label.any(drawn => is_pointer_to(drawn, row.clip))
+      and row.caption.text == row.clip.caption
   }
 
   // Marks are only drawn beside the order that was screened, and tell what each viewer saw of it.
@@ -51,7 +68,8 @@ fn rows(round: Round) -> List<Row> {
   List.filled_by(round.cut.clips.size, place => {
     clip = round.cut.clips[place]
     marks = watched.map(reaction => mark(reaction, place))
-    Row { clip, caption: caption(round, place, clip), marks }
+    (sign, style) = emphasis(round, place)
+    Row { clip, label: label(sign, place, clip), caption: run(clip.caption, style), marks }
   })
 }
 
@@ -70,15 +88,8 @@ fn title(round: Round) -> Text {
   "Your cut (hint: one winning cut {verb} {letters(hinted)})"
 }
 
-fn caption(round: Round, place: Size, clip: Clip) -> List<Run> {
-  (pointer, style) = emphasis(round, place)
-  [
-    run("{pointer} ", look.accent),
-    run("{place + 1} ", look.faint),
-    look.pointer(clip),
-    run(" "),
-    run(clip.caption, style),
-  ]
+fn label(sign: Char, place: Size, clip: Clip) -> List<Run> {
+  [run("{sign} ", look.accent), run("{place + 1} ", look.faint), look.pointer(clip), run(" ")]
 }
 
 // Returns the sign beside the clip at this place, and the style of its caption.

@@ -1,4 +1,3 @@
-import ./campaign
 import ./footage { Shot }
 import ./regulars { Regular }
 
@@ -7,8 +6,7 @@ const caption_width = 78 - tag_width - 3 * viewer_width
 
 test "every shot's caption and tags fit, beside the marks of three viewers" {
   clip = footage.as_clips([each(Shot.all)])[0]
-  drawn = caption(Round.new(campaign.levels()[0]), 0, clip).map(piece => piece.text).join("")
-  expect tui.display_width(drawn) <= caption_width
+  expect tui.row_width(label('>', 0, clip)) + tui.display_width(clip.caption) <= caption_width
   expect tui.display_width(" {tags(clip)}") <= tag_width
 }
 

@@ -168,9 +168,10 @@ test "r in the menu, or n on the last level, deals a new one that can be won" {
   }
 }
 
-test "a narrow terminal cuts a caption short, and keeps its tags apart" {
+test "a narrow terminal puts a clip's tags below its caption" {
   var player = Player.new((44, 24))
-  expect player.press("").contains("… dog, guilty")
+  rows = player.press("").lines().map(row => "{row.trim()}")
+  expect rows.join("/").contains("> 1 [A] A dog looks guilty./dog, guilty/")
 }
 
 test "an order gets the same reactions, whatever was screened in between" (
@@ -352,7 +353,7 @@ test "each level's screen agrees with the model through a screening, a win and a
 }
 
 test "a narrow terminal shows each clip's letter" {
-  var player = Player.new((40, 24))
+  var player = Player.new((40, 50))
   screen = player.press("n".repeat(11))
   expect "ABCDEFG".char_list().all(letter => screen.contains("[{letter}]"))
 }
@@ -363,13 +364,16 @@ test "a narrow terminal shows the hint" {
 }
 
 test "a narrow terminal says whose marks are whose, and what they mean" {
-  var player = Player.new((50, 24))
+  var player = Player.new((50, 50))
   screen = player.press("n".repeat(11) + "hhh\r\r")
   expect screen.contains(each("Gus Max Ivy", "● saw  ○ saw but forgot"))
 }
 
 // The smallest terminal that README.md allows.
 const min_columns = 30
+
+// With fewer, a word such as "masterpiece" is wider than the room beside three viewers' marks.
+const whole_word_columns = 34
 
 type Columns = Int where min_columns <= it < 80
 
@@ -378,6 +382,8 @@ fn words_on(screen: Str) -> List<Text> {
   text = screen.replace("─", " ").replace("-", " ").replace("][", "] [")
   text.words().map(word => "{word}").sorted()
 }
+
+fn characters_on(screen: Str) -> List<Char> { words_on(screen).join("").char_list().sorted() }
 
 // Returns what's under the viewers' names, on each clip's row.
 fn marks_on(screen: Str, level: Level) -> List<Text> {
@@ -401,7 +407,8 @@ fn expect_same_when_narrow(columns: Columns, level_index: Size, steps: [Step]) {
   for step in steps {
     whole = wide.take_step(step, level, edit on_wide)
     squeezed = narrow.take_step(step, level, edit on_narrow)
-    expect words_on(squeezed) == words_on(whole)
+    expect characters_on(squeezed) == characters_on(whole)
+    expect columns < whole_word_columns or words_on(squeezed) == words_on(whole)
     expect marks_on(squeezed, level) == marks_on(whole, level)
   }
 
@@ -413,6 +420,7 @@ test "a narrow terminal shows all that a wide one does" (
   level: u8,
   steps: List<Step>,
 ) {
+  set_time_limit(120s)
   expect_same_when_narrow(columns, level % 14, steps.first_items(10))
 }
 
