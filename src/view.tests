@@ -428,3 +428,20 @@ test "the largest level loses nothing at any width, through hints, a win and a r
   steps = List.filled(6, Step.ask_for_hint) + [:copy_answer, :enter, :enter, :send(0, 2)]
   expect_same_when_narrow(each(min_columns..80), 11, steps)
 }
+
+test "a short terminal shows the clip that's picked" {
+  var player = Player.new((80, 10))
+  expect player.press("n".repeat(11) + "g").contains("> 7 [G]")
+}
+
+test "moving a clip after reading the comments shows it move" {
+  var player = Player.new((80, 14))
+  _ = player.press("n".repeat(11) + "\r\r")
+  _ = player.press("\x1b[6~")
+  expect player.press(" j").contains("↕ 2 [A]")
+}
+
+test "a short terminal shows the level that's picked" {
+  var player = Player.at_menu(each((40, 10), (80, 7)))
+  expect player.press("jj").contains("3  Split the room")
+}
