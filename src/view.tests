@@ -371,6 +371,7 @@ test "a narrow terminal says whose marks are whose, and what they mean" {
 
 // The smallest terminal that README.md allows.
 const min_columns = 30
+const min_rows = 10
 
 // With fewer, a word such as "masterpiece" is wider than the room beside three viewers' marks.
 const whole_word_columns = 34
@@ -444,4 +445,63 @@ test "moving a clip after reading the comments shows it move" {
 test "a short terminal shows the level that's picked" {
   var player = Player.at_menu(each((40, 10), (80, 7)))
   expect player.press("jj").contains("3  Split the room")
+}
+
+type Rows = Int where min_rows <= it <= 24
+
+table Key   | bytes: Str {
+  up        | "\x1b[A"
+  down      | "\x1b[B"
+  vi_up     | "k"
+  vi_down   | "j"
+  grab      | " "
+  first     | "a"
+  last      | "g"
+  to_top    | "1"
+  to_middle | "4"
+  to_end    | "7"
+  enter     | "\r"
+  hint      | "h"
+  page_up   | "\x1b[5~"
+  page_down | "\x1b[6~"
+}
+
+// Returns the start of the picked clip's row.
+fn Player.picked(self) -> Text {
+  cut = @app.round().cut
+  "{if cut.is_holding { "↕" } else { ">" }} {cut.cursor + 1} [{cut.clips[cut.cursor].letter}]"
+}
+
+test "a key that picks or moves a clip leaves it in view" (
+  columns: Columns,
+  rows: Rows,
+  keys: List<Key>,
+) {
+  set_time_limit(120s)
+  var player = Player.new((columns, rows))
+  _ = player.press("n".repeat(11))
+  for key in keys.first_items(20) {
+    is_skip = key is :grab and player.app.round().playhead is not none
+    screen = player.press(key.bytes)
+    expect is_skip
+      or key is :enter | :hint | :page_up | :page_down
+      or screen.contains(player.picked())
+  }
+}
+
+test "the menu always has the picked level in view" {
+  var player = Player.at_menu((each(min_columns, 40, 60, 80), each(min_rows..=24)))
+  for round in App.new(0).rounds {
+    expect player.press("").contains(round.level.title)
+    _ = player.press("j")
+  }
+}
+
+test "paging down a short terminal shows every row of a level" {
+  (columns, rows) = (each(min_columns, 50, 80), each(min_rows..=14))
+  var short = Player.new((columns, rows)), tall = Player.new((columns, 99))
+  keys = "n".repeat(11) + "hh\r\r"
+  var seen = short.press(keys)
+  for _ in 0..99 { seen.add(short.press("\x1b[6~")) }
+  for row in tall.press(keys).lines() { expect seen.contains(row.trim()) }
 }
