@@ -20,7 +20,11 @@ pub fn show(edit app: App, rows: Size) {
     if ui.is_pressed(:enter) or ui.is_pressed(:char(' ')) { app.skip_playback() }
   }
 
-  if pressed_move(app.round().cut) is some(move) { app.move(move) }
+  if pressed_move(app.round().cut) is some(move) {
+    app.move(move)
+    timeline.scroll_to_cursor(app.round())
+  }
+
   if ui.is_pressed(:enter) { app.screen() }
   if ui.is_pressed(:char('h')) { app.take_hint() }
   if ui.is_pressed(:char('n')) {

@@ -4,7 +4,10 @@ import ./app { App }
 import ./look { run }
 import ./round { Round }
 
-pub fn show(edit app: App) {
+// With fewer, the opening words could leave no room for the levels.
+const min_rows_for_intro = 18
+
+pub fn show(edit app: App, rows: Size) {
   ui.column(height: :fill, gap: 1, () => {
     title = [
       run("▌▌ ", look.faint),
@@ -12,10 +15,13 @@ pub fn show(edit app: App) {
       run("DIFFERENT STORY", look.accent),
     ]
     ui.styled_text(title)
-    ui.text(
-      "Every clip is true. Only the order is yours. Study your viewers' habits, and cut a video "
-        + "that leaves each of them believing just what you want."
-    )
+    if rows >= min_rows_for_intro {
+      ui.text(
+        "Every clip is true. Only the order is yours. Study your viewers' habits, and cut a video "
+          + "that leaves each of them believing just what you want."
+      )
+    }
+
     ui.column(height: :fill, () => {
       look.heading("Levels", " {app.rounds.count(round => round.has_been_won)} won")
       chosen =

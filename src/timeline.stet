@@ -18,13 +18,24 @@ data Row { clip: Clip, label: List<Run>, caption: Run, marks: List<Run> }
 pub fn show(round: Round) {
   names = round.level.goals.map(goal => goal.viewer.name.pad_start(viewer_width)).join("")
   look.heading(title(round), if round.is_up_to_date() { names } else { "" })
-  for row in rows(round) {
-    ui.row(() => {
-      ui.styled_text(row.label, wraps: false, width: :fixed(tui.row_width(row.label)))
-      describe(row)
-      ui.styled_text(row.marks, wraps: false, width: :fixed(names.size))
-    })
+  for place, row in rows(round) {
+    if place == round.cut.cursor {
+      ui.control("picked {place}", _ => draw(row, names.size))
+    } else {
+      draw(row, names.size)
+    }
   }
+}
+
+// Scrolls as far as it takes to show the clip that's picked.
+pub fn scroll_to_cursor(round: Round) { ui.focus("picked {round.cut.cursor}") }
+
+fn draw(row: Row, marks_width: Size) {
+  ui.row(() => {
+    ui.styled_text(row.label, wraps: false, width: :fixed(tui.row_width(row.label)))
+    describe(row)
+    ui.styled_text(row.marks, wraps: false, width: :fixed(marks_width))
+  })
 }
 
 // A clip's tags go beside its caption, or below it if that would leave the caption too little room.

@@ -24,7 +24,7 @@ pub fn show(edit app: App) {
 fn page(edit app: App, rows: Size) {
   if app.shows_rules { return rules.show(edit app) }
   match app.page {
-    :menu => menu.show(edit app)
+    :menu => menu.show(edit app, rows)
     :desk => desk.show(edit app, rows)
   }
 }
