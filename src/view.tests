@@ -442,6 +442,13 @@ test "moving a clip after reading the comments shows it move" {
   expect player.press(" j").contains("↕ 2 [A]")
 }
 
+test "a hint that's asked for after reading the comments is shown" {
+  var player = Player.new((80, 14))
+  _ = player.press("n".repeat(11) + "\r\r")
+  _ = player.press("\x1b[6~")
+  expect player.press("h").contains("one winning cut starts G)")
+}
+
 test "a short terminal shows the level that's picked" {
   var player = Player.at_menu(each((40, 10), (80, 7)))
   expect player.press("jj").contains("3  Split the room")
@@ -472,21 +479,30 @@ fn Player.picked(self) -> Text {
   "{if cut.is_holding { "↕" } else { ">" }} {cut.cursor + 1} [{cut.clips[cut.cursor].letter}]"
 }
 
-test "a key that picks or moves a clip leaves it in view" (
-  columns: Columns,
-  rows: Rows,
-  keys: List<Key>,
-) {
-  set_time_limit(120s)
+// Each key has to leave in view the clip that it picks or moves, or the hint that it gives.
+fn expect_effects_in_view(columns: Int, rows: Rows, keys: [Key]) {
   var player = Player.new((columns, rows))
   _ = player.press("n".repeat(11))
-  for key in keys.first_items(20) {
+  for key in keys {
     is_skip = key is :grab and player.app.round().playhead is not none
     screen = player.press(key.bytes)
-    expect is_skip
-      or key is :enter | :hint | :page_up | :page_down
-      or screen.contains(player.picked())
+    round = player.app.round()
+    match key {
+      :enter | :page_up | :page_down => {}
+      :hint => expect screen.contains("{letters(round.hinted_clips())})")
+      else => expect is_skip or screen.contains(player.picked())
+    }
   }
+}
+
+test "what a key does is in view" (columns: Columns, rows: Rows, keys: List<Key>) {
+  set_time_limit(120s)
+  expect_effects_in_view(columns, rows, keys.first_items(20))
+}
+
+test "what a key does is in view, even after paging down to the comments" {
+  keys: List<Key> = [:enter, :enter, :page_down, :page_down, :page_down, each(Key.all)]
+  expect_effects_in_view(each(min_columns, 80), each(min_rows, 16), keys)
 }
 
 test "the menu always has the picked level in view" {
