@@ -26,7 +26,11 @@ pub fn show(edit app: App, rows: Size) {
   }
 
   if ui.is_pressed(:enter) { app.screen() }
-  if ui.is_pressed(:char('h')) { app.take_hint() }
+  if ui.is_pressed(:char('h')) {
+    app.take_hint()
+    timeline.scroll_to_hint()
+  }
+
   if ui.is_pressed(:char('n')) {
     if app.is_on_last_level() { app.deal_level() } else { app.next_level() }
   }

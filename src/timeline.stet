@@ -17,7 +17,10 @@ data Row { clip: Clip, label: List<Run>, caption: Run, marks: List<Run> }
 
 pub fn show(round: Round) {
   names = round.level.goals.map(goal => goal.viewer.name.pad_start(viewer_width)).join("")
-  look.heading(title(round), if round.is_up_to_date() { names } else { "" })
+  note = if round.is_up_to_date() { names } else { "" }
+
+  // These controls take no keys. They're only there to be scrolled to.
+  ui.control("hint", _ => look.heading(title(round), note))
   for place, row in rows(round) {
     if place == round.cut.cursor {
       ui.control("picked {place}", _ => draw(row, names.size))
@@ -27,7 +30,8 @@ pub fn show(round: Round) {
   }
 }
 
-// Scrolls as far as it takes to show the clip that's picked.
+pub fn scroll_to_hint() { ui.focus("hint") }
+
 pub fn scroll_to_cursor(round: Round) { ui.focus("picked {round.cut.cursor}") }
 
 fn draw(row: Row, marks_width: Size) {
