@@ -19,10 +19,37 @@ pub fn Cut.new(clips: [Clip]) -> Cut {
   Cut { clips }
 }
 
+spec fn unpicked(cut: Cut) -> [Clip] { cut.clips[..cut.cursor] + cut.clips[cut.cursor + 1..] }
+
+// Whether the same clip is picked and is now at `place`, with the others in the order that they
+// had.
+spec fn is_carried(before: Cut, place: Int, after: Cut) -> Bool {
+  after.cursor == place
+    and after.clips[after.cursor] == before.clips[before.cursor]
+    and unpicked(after) == unpicked(before)
+}
+
+// Any clip can be picked by its letter and sent to any place, so the player can make any order.
+pub spec fn obeys(before: Cut, move: Move, after: Cut) -> Bool {
+  match move {
+    :select(letter) => after.clips == before.clips and every clip in before.clips {
+      clip.letter != letter or after.clips[after.cursor].letter == letter
+    }
+    :send_to(place) => place >= before.clips.size or is_carried(before, place, after)
+    :grab_or_drop => after.clips == before.clips
+    :up | :down => if before.is_holding {
+      is_carried(before, after.cursor, after)
+    } else {
+      after.clips == before.clips
+    }
+  }
+}
+
 // A move that leads off either end, or to a letter that no clip has, does nothing.
 pub fn Cut.apply(edit self, move: Move) {
   // No clip is lost or doubled.
   claim is_permutation(@clips, old @clips)
+  claim obeys(old self, move, self)
 
   match move {
     :up => if @cursor > 0 { @go_to(@cursor - 1) }
@@ -45,6 +72,7 @@ fn Cut.go_to(edit self, place: Size) {
 fn Cut.carry_to(edit self, place: Size) {
   require place < @clips.size
   claim is_permutation(@clips, old @clips)
+  claim is_carried(old self, place, self)
 
   clip = @clips.remove(@cursor)
   @clips.insert(place, clip)

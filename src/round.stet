@@ -1,6 +1,6 @@
 // One level as it's being played.
 import ./clips { Clip }
-import ./cut { Cut, Move }
+import ./cut { Cut, Move, obeys }
 import ./level { Level, meets_all }
 import ./reactions { Reaction, react }
 
@@ -44,6 +44,7 @@ pub fn Round.new(level: Level) -> Round {
 
 pub fn Round.move(edit self, move: Move) {
   claim @has_been_won == old @has_been_won and @screened == old @screened
+  claim obeys(old @cut, move, @cut)
 
   @skip_playback()
   @cut.apply(move)
