@@ -26,6 +26,21 @@ pub type App {
     }
   }
 
+  // No hint or comment is ever taken back, and leaving a level or a page keeps the player's cut.
+  claim every method {
+    every index, round in old @rounds {
+      @rounds[index].hints >= round.hints
+        and (round.screened is none or @rounds[index].screened is not none)
+        and (is_staying(old self, self) or @rounds[index].cut == round.cut)
+    }
+  }
+
+spec fn is_staying(before: App, after: App) -> Bool {
+  after.current == before.current
+    and after.page == before.page
+    and after.shows_rules == before.shows_rules
+}
+
 // The seed only chooses which levels are dealt after the campaign's.
 pub fn App.new(seed: Int) -> App {
   App { rounds: campaign.levels().map(level => Round.new(level)), rng: random.new(seed) }
