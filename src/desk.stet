@@ -3,7 +3,7 @@ import extra/term_ui as ui
 import extra/tui { Run }
 import ./app { App }
 import ./audience
-import ./cut { Cut, Move }
+import ./cut { Move }
 import ./look { run }
 import ./round { Round }
 import ./timeline
@@ -20,7 +20,7 @@ pub fn show(edit app: App, rows: Size) {
     if ui.is_pressed(:enter) or ui.is_pressed(:char(' ')) { app.skip_playback() }
   }
 
-  if pressed_move(app.round().cut) is some(move) {
+  if pressed_move(app.round()) is some(move) {
     app.move(move)
     timeline.scroll_to_cursor(app.round())
   }
@@ -90,11 +90,11 @@ fn banner(round: Round) {
   )
 }
 
-fn pressed_move(current: Cut) -> Move? {
+fn pressed_move(round: Round) -> Move? {
   if ui.is_pressed(:up) or ui.is_pressed(:char('k')) { return :up }
   if ui.is_pressed(:down) or ui.is_pressed(:char('j')) { return :down }
   if ui.is_pressed(:char(' ')) { return :grab_or_drop }
-  for place, clip in current.clips {
+  for place, clip in round.cut.clips {
     if ui.is_pressed(:char(clip.letter.lower_ascii())) or ui.is_pressed(:char(clip.letter)) {
       return :select(clip.letter)
     }
