@@ -12,7 +12,7 @@ Show the crumbs first, and the child baked it. There are twelve levels, and then
     stet build
     tmp/main
 
-It's best in a terminal of 80 by 24 or more, and a smaller one scrolls. To win the first level, press Enter, type `a4` to send the dog to the end, and press Enter again.
+It's best in a terminal of 80 by 24 or more, and a smaller one, down to 30 by 10, wraps and scrolls. To win the first level, press Enter, type `a4` to send the dog to the end, and press Enter again.
 
 | Key | What it does |
 |-|-|
@@ -22,11 +22,12 @@ It's best in a terminal of 80 by 24 or more, and a smaller one scrolls. To win t
 | Enter | Screens your cut, and a second Enter skips to the comments |
 | h | Gives a hint |
 | n, p, l | Goes to the next level, the previous one, or the list, where r deals a random one |
+| PgUp, PgDn | Scrolls a level that doesn't fit |
 | ? | Explains how viewers think |
 | q | Quits. Nothing is saved |
 
 ## What's proved
-The claims take each habit's meaning from src/habits.stet, which restates the rules page and calls none of the game's code. They're about calls that return, so they don't rule out a panic.
+The claims take each habit's meaning from src/habits.stet, which restates the rules page and calls none of the game's code. The game's own code has no index or conversion that can fail. It can still panic in three places that are written for a programmer's mistake, and the proofs don't rule those out, or a panic inside a library.
 
 **Viewers,** for any video and any mix of habits:
 - A viewer sees, leaves, forgets, finds the change and picks a face just as their habits say.
@@ -39,12 +40,13 @@ The claims take each habit's meaning from src/habits.stet, which restates the ru
 - A level has four to seven clips, with different letters from A to G, and one to three viewers.
 - It has an order of its clips that meets all of its goals.
 - Screening a cut wins it if every viewer then believes their goal. Nothing else does, and a win is never lost.
-- Moving clips never loses or doubles one, and playing one level leaves the others as they were.
+- Moving clips never loses or doubles one. Picking a letter picks that clip, and sending it to a place puts it there, with the others in the order that they had.
+- Playing one level leaves the others as they were, and leaving a level keeps its cut. Its hints and comments never go away.
 
 **The screen,** as far as the pieces of text that are built for each clip's row and for each viewer:
 - Each clip has its own letter and caption, in the order of the cut.
 - The marks ●, ○ and × show what each viewer saw, forgot and left at, and only appear beside the order that was screened.
-- Once a screening has ended, a viewer has a ✓ if it led them to their goal, and a ✗ if it didn't. The test for the winning banner passes exactly when the cut that's shown has a ✓ from everybody.
+- Once a screening has ended, a viewer has a ✓ if it led them to their goal, and a ✗ if it didn't. The game decides to show the winning banner exactly when the cut that's shown has a ✓ from everybody.
 - A comment's letters are those of its reasons' clips. There's at least one, and none is on a clip that its writer didn't see.
 - While you recut, the ✓, the ✗ and the comments are still those of the last screening, and their heading names that order.
 
@@ -56,8 +58,9 @@ The compiler also checks that reactions and comments use no clock, chance or out
 
 ## What's only tested
 - **Words.** That a habit's description matches what it does, and the wording of beliefs and comments, are tested by examples. So is spelling out an order. Nothing compares the rules page's words with src/habits.stet, so change the two together.
-- **Layout and keys.** That the proved text lands in the right row, the tags, the hints and the thoughts during playback are tested by pressing generated keys and comparing the screen with a plain model, src/model.tests. The tests also win each of the twelve levels from the keyboard. No test looks at colors.
+- **Layout and keys.** That each key makes the right move, that the proved text lands in the right row, the tags, the hints and the thoughts during playback are tested by pressing generated keys and comparing the screen with a plain model, src/model.tests. The tests also win each of the twelve levels from the keyboard. No test looks at colors.
 - **Fitting in 80 by 24.** Every shot, brief and regular viewer is tried, and every shape of comment that a random level can get. That the list of shapes is complete is tested on generated videos.
+- **Smaller terminals.** From 30 columns up, a level and the rules page have all the text that they have at 80. From 10 rows up, the picked clip or level, and a new hint, are scrolled into view.
 
 ## The code
 | In src/ | What it has |
