@@ -376,6 +376,9 @@ const min_rows = 10
 // With fewer, a word such as "masterpiece" is wider than the room beside three viewers' marks.
 const whole_word_columns = 34
 
+// No level has to scroll in a terminal this tall.
+const tall_rows = 130
+
 type Columns = Int where min_columns <= it < 80
 
 // Returns the screen's words, wherever they are. A line may break between pointers or at a hyphen.
@@ -400,7 +403,7 @@ fn marks_on(screen: Str, level: Level) -> List<Text> {
 
 // Plays a level in two terminals, which are too tall to scroll, and compares them after each step.
 fn expect_same_when_narrow(columns: Columns, level_index: Size, steps: [Step]) {
-  var wide = Player.new((80, 99)), narrow = Player.new((columns, 99))
+  var wide = Player.new((80, tall_rows)), narrow = Player.new((columns, tall_rows))
   _ = wide.press("n".repeat(level_index))
   _ = narrow.press("n".repeat(level_index))
   level = copy wide.app.round().level
@@ -408,6 +411,7 @@ fn expect_same_when_narrow(columns: Columns, level_index: Size, steps: [Step]) {
   for step in steps {
     whole = wide.take_step(step, level, edit on_wide)
     squeezed = narrow.take_step(step, level, edit on_narrow)
+    expect fits(squeezed)
     expect characters_on(squeezed) == characters_on(whole)
     expect columns < whole_word_columns or words_on(squeezed) == words_on(whole)
     expect marks_on(squeezed, level) == marks_on(whole, level)
@@ -423,6 +427,10 @@ test "a narrow terminal shows all that a wide one does" (
 ) {
   set_time_limit(120s)
   expect_same_when_narrow(columns, level % 14, steps.first_items(10))
+}
+
+test "a level of over 100 rows loses nothing in the narrowest terminal" {
+  expect_same_when_narrow(min_columns, 10, [:enter, :copy_answer])
 }
 
 test "the largest level loses nothing at any width, through hints, a win and a recut" {
@@ -515,9 +523,9 @@ test "the menu always has the picked level in view" {
 
 test "paging down a short terminal shows every row of a level" {
   (columns, rows) = (each(min_columns, 50, 80), each(min_rows..=14))
-  var short = Player.new((columns, rows)), tall = Player.new((columns, 99))
+  var short = Player.new((columns, rows)), tall = Player.new((columns, tall_rows))
   keys = "n".repeat(11) + "hh\r\r"
   var seen = short.press(keys)
-  for _ in 0..99 { seen.add(short.press("\x1b[6~")) }
+  for _ in 0..tall_rows { seen.add(short.press("\x1b[6~")) }
   for row in tall.press(keys).lines() { expect seen.contains(row.trim()) }
 }
