@@ -1,32 +1,40 @@
 # Notes
 
 ## Open questions
-- SPEC.md speaks of "reordering", so a video always uses every clip once. Should the player also be able to leave clips out?
-- "Leaving after two dull shots" is read as two in all, and not two in a row.
-- SPEC.md doesn't ask for saved progress, so the game touches no file, and every level is open from the start.
-- Should a viewer ever point to a clip that they've forgotten? One who was both forgetful and impatient would, as their reason for leaving. No regular viewer is both.
-- Below 30 by 10 the game still takes keys, though it may have no room to show what they do. Should it ask for a larger window instead?
+- Should a save be refused if one of its random levels is too easy? The dealer lets at most one order in 30 win, but counting the orders of 1,000 levels takes far more than the second that a start may take. So I read that as how levels are chosen, and not as a rule that a save can break. Only an edited file could hold such a level, and it's held to every other rule.
 
 ## Rules that must always hold
-1. A viewer's belief comes only from the clips that they saw before leaving, and still recall. What I put before they arrive or after they leave changes nothing.
+1. A viewer's belief comes only from the clips that they saw before leaving, and still recall. A clip that they saw and forgot may be their reason for leaving, and for nothing else. What I put before they arrive or after they leave changes nothing.
 2. Every comment points to at least one clip, and only to clips that its writer saw. They're the clips that are really its reason.
 3. Nobody is blamed or thanked by a viewer who never saw them.
 4. The same order always gets the same reactions.
 5. Every level can be won, and none is won before I've moved a clip.
 6. I win exactly when every viewer believes what the level asks.
-7. Moving clips about never loses or doubles one.
+7. A video uses every clip once, so moving clips about never loses or doubles one.
 8. Every viewer watches, leaves and picks a face as their stated habits say.
 9. The letters, the marks of who saw what, and the ✓ and ✗ tell the truth about the order that was screened.
+10. Starting the game again gives me back every level just as I left it, and no file can make it break its rules.
+11. However the game stops, the file holds a whole save. A file that it refuses is never changed.
+12. Only a `y` to "Start level 3 over?" or "Delete level 14?" takes away a win, a hint or a level, and only from the level that it named.
 
 ## Other rules
 - The rules page (`?`, in src/rules.stet) says how viewers think, and has to match what they do and src/habits.stet.
 - A level has four to seven clips and one to three viewers, so that it fits in 80 by 24. Its clips are lettered from A, and an eighth would be H, the hint key.
 - In a smaller terminal, a move scrolls to the picked clip, and a hint scrolls to the hint. A screening doesn't scroll, so the player can watch the clips or the viewers.
+- Below 30 by 10 the game still takes keys, and gives no message.
 - The menu leaves out its opening words below 18 rows, and a narrow one cuts short each level's list of viewers.
 - A clip keeps its letter wherever it's moved, and comments point to clips by letter.
 - Any order that meets the goals wins, and not just the one that they were taken from. It has to be screened first.
-- A level stays won, and keeps its cut, comments and hints, until the player quits.
+- Every level is open from the start. It stays won, and keeps its cut, comments and hints, until the player starts it over or deletes it.
 - Comments stay up while the player recuts, and say which order they were about.
+- Two dull shots means two in all, and not two in a row.
 - A viewer who recalls only three clips keeps the last three that they saw before leaving.
 - Hints and screenings are counted, but cost nothing. Each hint gives one more clip from the start of the order that the goals were taken from.
 - In a random level, no two viewers have the same goal, and at least two of the goals name somebody. Random levels differ from run to run.
+- The game opens on the list, at the level that the player was last on. Each level has the same clip picked as before, but none is held, and a screening that was playing has ended and counts.
+- Quitting, Ctrl-C, SIGTERM or closing the window loses nothing, and being killed loses at most the last second.
+- With 1,000 random levels, the game starts within a second, keys feel immediate, and the list's columns line up.
+- After a failed save, the game tries again at each change and on quitting. If that last try fails, it says why once the terminal is back. Then `q` exits with 1, while Ctrl-C and signals end it as they always do.
+- Any key but `y` only cancels a question, though Ctrl-C still stops the game. Picking another level with the mouse cancels it too.
+- After a level is deleted, the pick goes to the one that takes its place, or else the last. On the first twelve, `d` does nothing.
+- The questions and "not saved" can be read down to 30 by 10.
