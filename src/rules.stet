@@ -20,6 +20,10 @@ const thinking: List<(Text, Text)> = [
     "Leaving",
     "They see the clip that drives them away, and nothing after it. Two dull shots needn't be in a row. A missed clip doesn't count.",
   ),
+  (
+    "Forgetting",
+    "Some recall only the last 3 clips that they saw, and go by those. A forgotten clip can be their reason to leave, but nothing else.",
+  ),
 ]
 
 const keys: List<(Text, Text)> = [

@@ -142,6 +142,10 @@ test "the rules fit on a screen, and close to where the player was" {
   expect player.press("a1" + each("?", "\r", "\x1b")) == before
 }
 
+test "the rules say how forgetting works" {
+  expect screen_after("?").contains(each("only the last 3 clips", "their reason to leave"))
+}
+
 test "no keys break the game, at any size" (choices: List<u8>, columns: u8, rows: u8) {
   var player = Player.at_menu((columns, rows))
   _ = player.press("")
