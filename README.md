@@ -22,6 +22,7 @@ It's best in a terminal of 80 by 24 or more, and a smaller one, down to 30 by 10
 | Enter | Screens your cut, and a second Enter skips to the comments |
 | h | Gives a hint |
 | n, p, l | Goes to the next level, the previous one, or the list, where r deals a random one |
+| x | In the list, starts the picked level over, if you answer y |
 | PgUp, PgDn | Scrolls a level that doesn't fit |
 | ? | Explains how viewers think |
 | q | Quits. Nothing is saved |

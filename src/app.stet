@@ -3,9 +3,13 @@ import random { Rng }
 import ./campaign
 import ./cut { Move }
 import ./dealer
+import ./level { Level }
 import ./round { Round }
 
 pub type Page = menu | desk
+
+// What the player is asked about the picked level, before anything is taken away.
+pub type Question = start_over
 
 // Each level keeps its own round, so the player can leave one and come back to it.
 pub type App {
@@ -13,12 +17,14 @@ pub type App {
   pub readonly current: Size = 0,
   pub readonly page: Page = :menu,
   pub readonly shows_rules: Bool = false,
+  pub readonly question: Question? = none,
   rng: Rng,
 }
   claim @current < @rounds.size
 
-  // No level or win is ever lost, and the levels that aren't open are left as they were.
-  claim every method {
+  // Short of a yes to a question, no level or win is ever lost, and the levels that aren't open are
+  // left as they were.
+  claim every method except [confirm] {
     @rounds.size >= (old @rounds).size and every index, round in old @rounds {
       @rounds[index].level == round.level
         and (@rounds[index].has_been_won or not round.has_been_won)
@@ -26,14 +32,17 @@ pub type App {
     }
   }
 
-  // No hint or comment is ever taken back, and leaving a level or a page keeps the player's cut.
-  claim every method {
+  // Nor is a hint or a comment taken back, and leaving a level or a page keeps the player's cut.
+  claim every method except [confirm] {
     every index, round in old @rounds {
       @rounds[index].hints >= round.hints
         and (round.screened is none or @rounds[index].screened is not none)
         and (is_staying(old self, self) or @rounds[index].cut == round.cut)
     }
   }
+
+  // A question never passes to another level than the one that it named.
+  claim every method { @question is none or @current == old @current }
 
 spec fn is_staying(before: App, after: App) -> Bool {
   after.current == before.current
@@ -69,6 +78,7 @@ pub fn App.choose_level(edit self, index: Size) {
   require index < @rounds.size
 
   @skip_playback()
+  @question = none
   @current = index
 }
 
@@ -87,4 +97,36 @@ pub fn App.next_level(edit self) {
 
 pub fn App.previous_level(edit self) {
   if @current > 0 { @choose_level(@current - 1) }
+}
+
+pub fn App.ask(edit self, question: Question) { @question = question }
+
+pub fn App.cancel(edit self) { @question = none }
+
+// Answers yes to the question.
+pub fn App.confirm(edit self) {
+  spec before = old @rounds
+  spec named = old @current
+  claim @question is none
+  claim if (old @question) is none { @rounds == before }
+  claim if (old @question) is some(:start_over) {
+    @current == named
+      and @rounds.size == before.size
+      and is_unplayed(@rounds[named], before[named].level)
+      and every index, round in before { index == named or @rounds[index] == round }
+  }
+
+  question = @question.take() else return
+  match question {
+    :start_over => @rounds[@current] = Round.new(@round().level)
+  }
+}
+
+spec fn is_unplayed(round: Round, level: Level) -> Bool {
+  round.level == level
+    and round.cut.clips == level.clips
+    and round.screened is none
+    and round.screenings == 0
+    and round.hints == 0
+    and not round.has_been_won
 }

@@ -1,6 +1,6 @@
 // The opening page, which lists the levels.
 import extra/term_ui as ui
-import ./app { App }
+import ./app { App, Question }
 import ./look { run }
 import ./round { Round }
 
@@ -30,17 +30,38 @@ pub fn show(edit app: App, rows: Size) {
     })
   })
 
+  if app.question is some(question) { return await_answer(edit app, question) }
   look.key_line([
     ("↑↓", "pick"),
     ("Enter", "play"),
     ("r", "random level"),
+    ("x", "start over"),
     ("?", "rules"),
     ("q", "quit"),
   ])
   if ui.is_pressed(:char('j')) { app.next_level() }
   if ui.is_pressed(:char('k')) { app.previous_level() }
   if ui.is_pressed(:char('r')) { app.deal_level() }
+  if ui.is_pressed(:char('x')) { app.ask(:start_over) }
   if ui.is_pressed(:enter) or ui.is_pressed(:char(' ')) { app.show_page(:desk) }
+}
+
+// Shows the question in place of the key line, and takes every key but Ctrl-C.
+fn await_answer(edit app: App, question: Question) {
+  words = match question {
+    :start_over => "Start level {app.current + 1} over?"
+  }
+
+  ui.text("{words} y/n", style: look.accent)
+  ui.intercept_keys(event => {
+    match event {
+      :key(:char('c'), :ctrl) => return false
+      :key(:char('y'), :plain) => app.confirm()
+      else => app.cancel()
+    }
+
+    true
+  })
 }
 
 fn entry(index: Size, round: Round) {

@@ -36,6 +36,7 @@ const keys: List<(Text, Text)> = [
     "n, p, l",
     "Go to the next level, the previous one, or the list. After the last level, n makes up a new one.",
   ),
+  ("x", "In the list, start the picked level over."),
   ("PgUp PgDn", "Scroll, if the window is smaller than 80 by 24."),
 ]
 

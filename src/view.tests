@@ -533,3 +533,42 @@ test "paging down a short terminal shows every row of a level" {
   for _ in 0..tall_rows { seen.add(short.press("\x1b[6~")) }
   for row in tall.press(keys).lines() { expect seen.contains(row.trim()) }
 }
+
+test "x and then y starts the picked level over, and no other" {
+  var player = Player.new()
+  _ = player.press("a4\r\rn" + "hh" + keys_for("ACBD") + "\r\rl")
+  first = copy player.app.rounds[0]
+  expect player.press("x").contains("Start level 2 over? y/n")
+  expect player.press("").contains("2 won")
+  expect player.press("y").contains("1 won") and not player.press("").contains("y/n")
+  expect player.app.rounds[0] == first and player.app.round() == App.new(0).rounds[1]
+  expect player.press("\r").contains(each("1 [A]", " 0 screenings", "No comment yet."))
+}
+
+test "any key but y only cancels a question" {
+  var player = Player.new()
+  list = player.press("a4\r\rl")
+  before = copy player.app.rounds
+  _ = player.press("x")
+  key = each("n", "q", "Y", "x", "r", "j", "?", " ", "\r", "\t", "\x1b", "\x1b[B", "\x1by", "\x19")
+  expect player.press(key) == list and player.press("y") == list
+  expect player.app.rounds == before and not player.session.has_quit()
+}
+
+test "a pasted y doesn't answer a question" {
+  var player = Player.new()
+  list = player.press("a4\r\rl")
+  expect player.press("x\x1b[200~y\x1b[201~") == list
+}
+
+test "clicking on another level cancels a question" {
+  var player = Player.new()
+  _ = player.press("a4\r\rnl")
+  row = player.press("x").lines().find_where(line => line.contains("Bad dog")) else panic("no row")
+  expect not player.press("\x1b[<0;9;{row + 1}M\x1b[<0;9;{row + 1}m").contains("y/n")
+  expect player.app.current == 0 and player.press("y").contains("1 won")
+}
+
+test "x does nothing in a level or on the rules page" {
+  expect screen_after("a4\r\r" + each("xyl", "l?xy?")).contains("1 won")
+}
