@@ -23,6 +23,7 @@ It's best in a terminal of 80 by 24 or more, and a smaller one, down to 30 by 10
 | h | Gives a hint |
 | n, p, l | Goes to the next level, the previous one, or the list, where r deals a random one |
 | x | In the list, starts the picked level over, if you answer y |
+| d | In the list, deletes the picked level, if it's a random one and you answer y |
 | PgUp, PgDn | Scrolls a level that doesn't fit |
 | ? | Explains how viewers think |
 | q | Quits. Nothing is saved |

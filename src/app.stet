@@ -9,7 +9,7 @@ import ./round { Round }
 pub type Page = menu | desk
 
 // What the player is asked about the picked level, before anything is taken away.
-pub type Question = start_over
+pub type Question = start_over | delete
 
 // Each level keeps its own round, so the player can leave one and come back to it.
 pub type App {
@@ -21,6 +21,9 @@ pub type App {
   rng: Rng,
 }
   claim @current < @rounds.size
+  // The campaign's levels can't be deleted.
+  claim @rounds.size >= campaign.level_count
+  claim if @question is some(:delete) { @current >= campaign.level_count }
 
   // Short of a yes to a question, no level or win is ever lost, and the levels that aren't open are
   // left as they were.
@@ -99,7 +102,10 @@ pub fn App.previous_level(edit self) {
   if @current > 0 { @choose_level(@current - 1) }
 }
 
-pub fn App.ask(edit self, question: Question) { @question = question }
+pub fn App.ask(edit self, question: Question) {
+  if question is :delete and @current < campaign.level_count { return }
+  @question = question
+}
 
 pub fn App.cancel(edit self) { @question = none }
 
@@ -116,9 +122,17 @@ pub fn App.confirm(edit self) {
       and every index, round in before { index == named or @rounds[index] == round }
   }
 
+  claim if (old @question) is some(:delete) {
+    @rounds == before[..named] + before[named + 1..] and @current == min(named, @rounds.size - 1)
+  }
+
   question = @question.take() else return
   match question {
     :start_over => @rounds[@current] = Round.new(@round().level)
+    :delete => {
+      _ = @rounds.remove(@current)
+      if @current == @rounds.size { @current -= 1 }
+    }
   }
 }
 

@@ -3,6 +3,8 @@ import ./footage { Shot }
 import ./level { Level, is_within_limits }
 import ./regulars { Regular }
 
+pub const level_count = 12
+
 // The shots are lettered from A as they're listed, and the goals come from showing them in `order`.
 fn make(title: Str, brief: Str, shots: [Shot], audience: [Regular], order: Str) -> Level {
   proved require is_within_limits(shots.size, audience.size)
@@ -13,6 +15,8 @@ fn make(title: Str, brief: Str, shots: [Shot], audience: [Regular], order: Str) 
 }
 
 pub fn levels() -> List<Level> {
+  claim result.size == level_count
+
   [
     make(
       "Bad dog",

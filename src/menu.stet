@@ -36,6 +36,7 @@ pub fn show(edit app: App, rows: Size) {
     ("Enter", "play"),
     ("r", "random level"),
     ("x", "start over"),
+    ("d", "delete"),
     ("?", "rules"),
     ("q", "quit"),
   ])
@@ -43,6 +44,7 @@ pub fn show(edit app: App, rows: Size) {
   if ui.is_pressed(:char('k')) { app.previous_level() }
   if ui.is_pressed(:char('r')) { app.deal_level() }
   if ui.is_pressed(:char('x')) { app.ask(:start_over) }
+  if ui.is_pressed(:char('d')) { app.ask(:delete) }
   if ui.is_pressed(:enter) or ui.is_pressed(:char(' ')) { app.show_page(:desk) }
 }
 
@@ -50,6 +52,7 @@ pub fn show(edit app: App, rows: Size) {
 fn await_answer(edit app: App, question: Question) {
   words = match question {
     :start_over => "Start level {app.current + 1} over?"
+    :delete => "Delete level {app.current + 1}?"
   }
 
   ui.text("{words} y/n", style: look.accent)

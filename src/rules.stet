@@ -36,7 +36,7 @@ const keys: List<(Text, Text)> = [
     "n, p, l",
     "Go to the next level, the previous one, or the list. After the last level, n makes up a new one.",
   ),
-  ("x", "In the list, start the picked level over."),
+  ("x, d", "In the list, x starts a level over, and d deletes a random one."),
   ("PgUp PgDn", "Scroll, if the window is smaller than 80 by 24."),
 ]
 

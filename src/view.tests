@@ -547,9 +547,9 @@ test "x and then y starts the picked level over, and no other" {
 
 test "any key but y only cancels a question" {
   var player = Player.new()
-  list = player.press("a4\r\rl")
+  list = player.press("lrhl")
   before = copy player.app.rounds
-  _ = player.press("x")
+  expect player.press(each("x", "d")).contains("? y/n")
   key = each("n", "q", "Y", "x", "r", "j", "?", " ", "\r", "\t", "\x1b", "\x1b[B", "\x1by", "\x19")
   expect player.press(key) == list and player.press("y") == list
   expect player.app.rounds == before and not player.session.has_quit()
@@ -563,12 +563,38 @@ test "a pasted y doesn't answer a question" {
 
 test "clicking on another level cancels a question" {
   var player = Player.new()
-  _ = player.press("a4\r\rnl")
-  row = player.press("x").lines().find_where(line => line.contains("Bad dog")) else panic("no row")
+  _ = player.press("a4\r\rlrl")
+  row = player.press(each("x", "d")).lines().find_where(line => line.contains("Bad dog"))
+    else panic("no row")
   expect not player.press("\x1b[<0;9;{row + 1}M\x1b[<0;9;{row + 1}m").contains("y/n")
   expect player.app.current == 0 and player.press("y").contains("1 won")
+  expect player.app.rounds.size == 13
 }
 
 test "x does nothing in a level or on the rules page" {
   expect screen_after("a4\r\r" + each("xyl", "l?xy?")).contains("1 won")
+}
+
+test "d and then y deletes a random level, and the pick goes to the next or else the last" {
+  var player = Player.at_menu()
+  _ = player.press("rlrlrhl")
+  before = copy player.app.rounds
+  expect player.press("kd").contains("Delete level 14? y/n")
+  expect player.press("y").contains("14  {before[14].level.title}")
+  expect player.app.rounds == before[..13] + before[14..] and player.app.current == 13
+  _ = player.press("dy")
+  expect player.app.rounds == before[..13] and player.app.current == 12
+  _ = player.press("dy")
+  expect player.app.rounds == before[..12] and player.app.current == 11
+}
+
+test "d does nothing on the first twelve levels" {
+  var player = Player.at_menu()
+  list = player.press("rl" + "k".repeat(each(1..=12)))
+  expect player.press("d") == list and player.press("y") == list
+}
+
+test "the list's key line and the rules page give x and d" {
+  expect screen_after("l").lines()[23].contains(each("↑↓ pick", "x start over  d delete", "q quit"))
+  expect screen_after("?").contains(each("x starts a level over", "d deletes a random one"))
 }
