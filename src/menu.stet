@@ -24,8 +24,11 @@ pub fn show(edit app: App, rows: Size) {
 
     ui.column(height: :fill, () => {
       look.heading("Levels", " {app.rounds.count(round => round.has_been_won)} won")
-      chosen =
-        ui.list("levels", app.rounds.size, app.current, index => entry(index, app.rounds[index]))
+      digits = "{app.rounds.size}".size
+      chosen = ui.list("levels", app.rounds.size, app.current, index => {
+        entry("{index + 1}".pad_start(digits), app.rounds[index])
+      })
+
       if chosen != app.current { app.choose_level(chosen) }
     })
   })
@@ -67,12 +70,12 @@ fn await_answer(edit app: App, question: Question) {
   })
 }
 
-fn entry(index: Size, round: Round) {
+fn entry(number: Str, round: Round) {
   level = round.level
   audience = level.goals.map(goal => goal.viewer.name).join(", ")
   runs = [
     run(if round.has_been_won { "✓ " } else { "  " }, look.success),
-    run("{"{index + 1}".pad_start(2)}  {level.title.pad_end(28)}"),
+    run("{number}  {level.title.pad_end(28)}"),
     run("{level.clips.size} clips for {audience}", look.faint),
   ]
   ui.styled_text(runs, wraps: false)

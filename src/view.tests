@@ -598,3 +598,11 @@ test "the list's key line and the rules page give x and d" {
   expect screen_after("l").lines()[23].contains(each("↑↓ pick", "x start over  d delete", "q quit"))
   expect screen_after("?").contains(each("x starts a level over", "d deletes a random one"))
 }
+
+test "the list's columns line up where the numbers get longer" {
+  var player = Player.at_menu()
+  for _ in 12..101 { player.app.deal_level() }
+  rows = player.press("l").lines().filter(row => row.contains(" clips for "))
+  expect rows.any(row => row.contains(" 99  ")) and rows.any(row => row.contains(" 101  "))
+  expect Set.of(rows.map(row => row.find_bytes(" clips for "))).size == 1
+}
