@@ -29,6 +29,20 @@ pub spec fn are_lettered_from_a(clips: [Clip]) -> Bool {
 // Spells out an order, as in "BCDA".
 pub fn letters(clips: [Clip]) -> Text { clips.map(clip => "{clip.letter}").join("") }
 
+pub fn letter_list(clips: [Clip]) -> List<Char> { clips.map(clip => clip.letter) }
+
+// Puts the clips in the order of these letters. Returns none unless that uses each clip once.
+pub fn arrange(clips: [Clip], order: [Char]) -> List<Clip>? {
+  claim if result is some(video) { is_permutation(video, clips) and letter_list(video) == order }
+
+  var unused = copy clips, video = List<Clip>()
+  for letter in order {
+    video.push(unused.remove(try unused.find_where(clip => clip.letter == letter)))
+  }
+
+  if unused.is_empty() { video } else { none }
+}
+
 pub fn every_order(clips: [Clip]) -> List<List<Clip>> {
   var orders: List<List<Clip>> = [[]]
   for clip in clips {

@@ -12,11 +12,11 @@ pub type Cut {
 // `:send_to` counts places from 0.
 pub type Move = up | down | grab_or_drop | select(letter: Char) | send_to(place: Size)
 
-pub fn Cut.new(clips: [Clip]) -> Cut {
-  require not clips.is_empty()
+pub fn Cut.new(clips: [Clip], cursor: Size = 0) -> Cut {
+  require cursor < clips.size
   claim result.clips == clips
 
-  Cut { clips }
+  Cut { clips, cursor }
 }
 
 spec fn unpicked(cut: Cut) -> [Clip] { cut.clips[..cut.cursor] + cut.clips[cut.cursor + 1..] }

@@ -1,5 +1,5 @@
 // One level as it's being played.
-import ./clips { Clip }
+import ./clips { Clip, arrange, letter_list }
 import ./cut { Cut, Move, obeys }
 import ./level { Level, meets_all }
 import ./reactions { Reaction, react }
@@ -21,25 +21,64 @@ pub type Round {
   // Comments are about an order of those same clips, and what plays is the cut that's shown.
   claim if @screened is some(video) { is_permutation(video, @level.clips) }
   claim if @playhead is some(place) { @screened == @cut.clips and place < @cut.clips.size }
-
-  // Only a screening brings new comments.
-  claim every method {
-    @screened == old @screened or (@screened == @cut.clips and @screenings > old @screenings)
+  // The count of screenings, the last one and the win agree with each other.
+  claim @screenings >= 0 and (@screened is none) == (@screenings == 0)
+  claim if @screened is some(video) and meets_all(@level.goals, video) { @has_been_won }
+  claim if @has_been_won and @screenings <= 1 {
+    @screened is some(video) and meets_all(@level.goals, video)
   }
 
-  // Only screening a cut that meets the goals wins the level, and then it stays won.
-  claim every method {
-    @level == old @level
-      and @has_been_won
-        == (old @has_been_won
-          or (@screenings > old @screenings and meets_all(@level.goals, @cut.clips)))
+  claim every method { @level == old @level }
+
+  // Only a screening brings new comments or wins the level, and then it stays won.
+  claim every method except [screen] {
+    @screened == old @screened and @has_been_won == old @has_been_won
   }
+
+// What's saved of a round. Its orders are lists of the clips' letters.
+pub data Progress {
+  cut: List<Char>,
+  cursor: Size,
+  screened: List<Char>?,
+  screenings: Int,
+  hints: Size,
+  has_been_won: Bool,
+}
 
 pub fn Round.new(level: Level) -> Round {
   claim not result.has_been_won and result.cut.clips == level.clips
   claim result.level == level and result.screened is none
 
   Round { level, cut: Cut.new(level.clips) }
+}
+
+pub fn Round.progress(self) -> Progress {
+  Progress {
+    cut: letter_list(@cut.clips),
+    cursor: @cut.cursor,
+    screened: @screened.map(video => letter_list(video)),
+    screenings: @screenings,
+    hints: @hints,
+    has_been_won: @has_been_won,
+  }
+}
+
+// Returns none if no play of this level could have led to that progress.
+pub fn Round.resume(level: Level, progress: Progress) -> Round? {
+  claim if result is some(round) { round.level == level and round.progress() == progress }
+  claim if result is some(round) { round.playhead is none and not round.cut.is_holding }
+
+  Progress { cursor, screenings, hints, has_been_won, .. } = progress
+  video = try arrange(level.clips, progress.cut)
+  var screened: List<Clip>? = none
+  if progress.screened is some(order) { screened = try arrange(level.clips, order) }
+
+  if cursor >= video.size or hints > level.answer.size { return none }
+  if screenings < 0 or (screened is none) != (screenings == 0) { return none }
+  has_just_won = screened is some(last) and level.is_won_by(last)
+  may_have_won_before = screenings > 1
+  if has_been_won != has_just_won and not (has_been_won and may_have_won_before) { return none }
+  Round { level, cut: Cut.new(video, cursor), screened, screenings, hints, has_been_won }
 }
 
 pub fn Round.move(edit self, move: Move) {
@@ -58,7 +97,7 @@ pub fn Round.screen(edit self) {
   if @cut.is_holding { @cut.apply(:grab_or_drop) }
   @screened = @cut.clips
   @playhead = 0
-  @screenings += 1
+  @screenings = @screenings.saturating_add(1)  // A save may hold any count.
   if @level.is_won_by(@cut.clips) { @has_been_won = true }
 }
 

@@ -59,3 +59,54 @@ test "hints spell out a winning order, and then stop" {
   expect hints == ["D", "DB", "DBC", "DBCA", "DBCA"] and round.hints == 4
   expect round.level.is_won_by(round.hinted_clips())
 }
+
+test "a round resumes as it was, but with no clip held and nothing playing" {
+  var round = first_round()
+  round.take_hint()
+  round.move(:send_to(3))
+  round.screen()
+  if each(false, true) { round.move(:grab_or_drop) }
+  resumed = Round.resume(round.level, round.progress()) else panic("it was refused")
+
+  round.skip_playback()
+  round.move(:select('A'))
+  expect resumed == round and resumed.is_triumph()
+}
+
+// The first level after one screening, which won it.
+fn won() -> Progress {
+  order = "BCDA".char_list()
+  Progress { cut: order, cursor: 3, screened: order, screenings: 1, hints: 4, has_been_won: true }
+}
+
+fn resume_first(progress: Progress) -> Round? { Round.resume(first_round().level, progress) }
+
+test "an order with a clip that's doubled, missing or unknown can't be resumed" {
+  order = each("BCDB", "BCDAA", "BCD", "", "BCDE", "bcda").char_list()
+  expect resume_first(Progress { ..won(), cut: order }) is none
+  expect resume_first(Progress { ..won(), screened: order }) is none
+}
+
+test "counts and wins that no play could lead to can't be resumed" {
+  losing = "ABCD".char_list()
+  expect resume_first(won()) is not none
+  expect resume_first(Progress { ..won(), screened: losing, screenings: 2 }) is not none
+  impossible = each(
+    Progress { ..won(), cursor: 4 },
+    Progress { ..won(), hints: 5 },
+    Progress { ..won(), screenings: 0 },
+    Progress { ..won(), screenings: -1 },
+    Progress { ..won(), has_been_won: false },
+    Progress { ..won(), has_been_won: false, screenings: 2 },
+    Progress { ..won(), screened: losing },
+    Progress { ..won(), screened: none, screenings: 0 },
+    Progress { ..won(), screened: none, has_been_won: false },
+  )
+  expect resume_first(impossible) is none
+}
+
+test "a round with the largest count can still be screened and resumed" {
+  var round = resume_first(Progress { ..won(), screenings: Int.max_value() }) else panic("refused")
+  round.screen()
+  expect round.playhead == 0 and resume_first(round.progress()) is not none
+}
