@@ -1,6 +1,6 @@
 // Makes up new levels, for when the campaign's have been won.
 import random { Rng }
-import ./clips { letters }
+import ./clips { arrange, letter_list, letters }
 import ./footage { Shot }
 import ./level { Level }
 import ./regulars { Regular }
@@ -9,6 +9,7 @@ import ./stories { Story }
 // A lucky shuffle should win no more often than once in this many tries.
 const min_rarity = 30
 
+// A save names a brief by its place here, so add new ones at the end.
 const briefs: List<Text> = [
   "The client has notes. The client won't say why.",
   "Nobody remembers what really happened, so it's up to you.",
@@ -16,6 +17,9 @@ const briefs: List<Text> = [
   "Three lawyers have called, and each wants a different video.",
   "Nothing may be faked. Nothing needs to be.",
 ]
+
+// What's saved of a random level. Its goals follow from `answer`, so it can always be won.
+pub data Recipe { brief: Size, shots: List<Shot>, audience: List<Regular>, answer: List<Char> }
 
 // Draws levels until one makes a good puzzle.
 pub fn deal(edit rng: Rng) -> Level {
@@ -39,7 +43,47 @@ fn draw(edit rng: Rng) -> Level? {
   rng.shuffle(edit answer)
   audience = rng.sample(Regular.all, 3).map(regular => regular.viewer())
   brief = briefs[rng.below(briefs.size)]
-  Level.of("The {story.thing} affair", brief, story, opening, audience, letters(answer))
+  Level.of(title(story), brief, story, opening, audience, letters(answer))
+}
+
+fn title(story: Story) -> Text { "The {story.thing} affair" }
+
+// The level has to be one that was dealt.
+pub fn recipe_of(level: Level) -> Recipe {
+  Recipe {
+    brief: briefs.find(level.brief) else panic("a random level has an unknown brief"),
+    shots: level.clips.map(clip => {
+      Shot.all.first_where(shot => shot.caption == clip.caption) else panic("an unknown clip")
+    }),
+    audience: level.goals.map(goal => {
+      Regular.all.first_where(regular => regular.called == goal.viewer.name)
+        else panic("an unknown viewer")
+    }),
+    answer: letter_list(level.answer),
+  }
+}
+
+// Returns none for a level that `draw` couldn't make, or that isn't a dispute. It doesn't ask
+// `is_hard`, which is too slow to run on every level of a save.
+pub fn remake(recipe: Recipe) -> Level? {
+  claim if result is some(level) {
+    level.goals.all_distinct(goal => goal.belief)
+      and level.goals.count(goal => goal.belief is :made(_, some(_))) >= 2
+  }
+
+  Recipe { shots, audience, .. } = recipe
+  if not (6 <= shots.size <= 7 and audience.size == 3) { return none }
+  story = shots[0].story
+  if shots.any(shot => shot.story != story or shots.count(other => other == shot) > 1) {
+    return none
+  }
+
+  if audience.any(regular => audience.count(other => other == regular) > 1) { return none }
+  opening = footage.as_clips(shots)
+  order = letters(try arrange(opening, recipe.answer))
+  viewers = audience.map(regular => regular.viewer())
+  level = try Level.of(title(story), try briefs.get(recipe.brief), story, opening, viewers, order)
+  if is_a_dispute(level) { level } else { none }
 }
 
 // No two viewers may agree, and at most one may have nobody to name.

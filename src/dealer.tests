@@ -34,3 +34,50 @@ test "dealt levels vary" {
 test "every brief fits on a line of 80 columns, between the margins" {
   expect each(briefs).char_count() <= 78
 }
+
+test "a dealt level is remade from its recipe" (seed: Int) {
+  level = dealt(seed)
+  expect remake(recipe_of(level)) == level
+}
+
+test "a caption stands for one shot, and a name for one regular" {
+  expect Set.of(Shot.all.map(shot => shot.caption)).size == Shot.all.size
+  expect Set.of(Regular.all.map(regular => regular.called)).size == Regular.all.size
+}
+
+// Gus blames the dog, Max blames the child, and Ivy thanks Grandpa.
+fn kitchen() -> Recipe {
+  Recipe {
+    brief: 0,
+    shots: [
+      :dog_guilty,
+      :cake_whole,
+      :plate_empty,
+      :child_spoon,
+      :grandpa_belt,
+      :dog_asleep,
+      :cake_cooling,
+    ],
+    audience: [:gus, :max, :ivy],
+    answer: "GECDAFB".char_list(),
+  }
+}
+
+test "a recipe that the dealer couldn't have drawn makes no level" {
+  fair = kitchen()
+  expect remake(fair) is not none
+  forbidden = each(
+    Recipe { ..fair, brief: briefs.size },
+    Recipe { ..fair, shots: [], answer: [] },
+    Recipe { ..fair, shots: fair.shots[..5], answer: "BECDA".char_list() },
+    Recipe { ..fair, shots: fair.shots + [:fridge], answer: "GECDAFBH".char_list() },
+    Recipe { ..fair, shots: fair.shots[..6] + [:cake_whole] },
+    Recipe { ..fair, shots: fair.shots[..6] + [:castle_drying] },
+    Recipe { ..fair, audience: [:gus, :max] },
+    Recipe { ..fair, audience: [:gus, :max, :ivy, :ada] },
+    Recipe { ..fair, audience: [:gus, :max, :max] },
+    Recipe { ..fair, audience: [:gus, :ada, :kit], answer: "EDAFBCG".char_list() },
+    Recipe { ..fair, answer: each("GECDAFF", "GECDAF", "ABCDEFG").char_list() },
+  )
+  expect remake(forbidden) is none
+}
