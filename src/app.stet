@@ -58,6 +58,13 @@ pub fn App.new(seed: Int) -> App {
   App { rounds: campaign.levels().map(level => Round.new(level)), rng: random.new(seed) }
 }
 
+// Carries on from a save, at the list of levels.
+pub fn App.resume(take rounds: List<Round>, current: Size, seed: Int) -> App {
+  require current < rounds.size, rounds.size >= campaign.level_count
+
+  App { rounds, current, rng: random.new(seed) }
+}
+
 pub fn App.round(self) -> read Round { @rounds[@current] }
 
 pub fn App.move(edit self, move: Move) { @rounds[@current].move(move) }
