@@ -26,7 +26,12 @@ It's best in a terminal of 80 by 24 or more, and a smaller one, down to 30 by 10
 | d | In the list, deletes the picked level, if it's a random one and you answer y |
 | PgUp, PgDn | Scrolls a level that doesn't fit |
 | ? | Explains how viewers think |
-| q | Quits. Nothing is saved |
+| q | Quits |
+
+## Where progress is kept
+In `$XDG_STATE_HOME/same-clips/save`, or `~/.local/state/same-clips/save` if that variable is unset or empty. `--save FILE` uses another file, and `--no-save` plays a new game and touches none. A missing file means a new game, and missing folders are made. An empty file beside the save, with `.lock` added to its name, keeps a second game out.
+
+The game refuses to start, with one line and the exit code 1, if the file can't be read or written, isn't a whole save, breaks the game's rules or is in use. It leaves such a file as it is.
 
 ## What's proved
 The claims take each habit's meaning from src/habits.stet, which restates the rules page and calls none of the game's code. The game's own code has no index or conversion that can fail. It can still panic in three places that are written for a programmer's mistake, and the proofs don't rule those out, or a panic inside a library.

@@ -9,36 +9,70 @@ import screen_io { ScreenIo }
 import terminal
 import extra/term_ui as ui
 import ./app { App }
+import ./save_file { SaveFile }
 import ./view
 
 // A puzzle about reordering video clips, so that each viewer believes what you want.
-data Options is cli.Cli {}
+data Options {
+  save: cli.File?,  // keep progress in FILE, and not in the usual place
+  no_save: Bool,    // play a new game, and touch no file
+} where save is none or not no_save, "--save and --no-save can't be given together"
+
+Options is cli.Cli { save as "--save FILE" }
 
 // How long the program has to finish after a signal such as SIGTERM.
 const time_to_stop = 5s
 
-// Takes over the terminal, runs the view until it ends, and then puts the terminal back.
-fn run_on_screen(edit app: App) -> ui.Ending {
-  (ending, received) = terminal.full_screen(time_to_stop, screen => with ScreenIo = screen.io() {
-    ui.run(edit app, (edit draft, edit provider) => with ui.View = edit provider {
+// Takes over the terminal, runs the view until it ends, and then puts the terminal back. Returns
+// the exit code.
+fn play(take game: App, take save_to: SaveFile?) -> u8 {
+  var app = game, file = save_to
+  (code, received) = terminal.full_screen(time_to_stop, screen => with ScreenIo = screen.io() {
+    ending = ui.run(edit app, (edit draft, edit provider) => with ui.View = edit provider {
       view.show(edit draft)
     })
-  })
 
-  // If a signal stopped the program, it exits by that signal once main has returned.
-  if received is some(signal) { Signals.exit_with_signal(signal) }
-  ending
-}
-
-fn main() -> u8 {
-  _ = cli.read<Options>("same-clips") catch e { return cli.report(e) }
-  var app = App.new(Random.below(Int.max_value()))
-  ending = run_on_screen(edit app) catch e {
+    // Signals are only held off until the screen is left, so the last save comes before that.
+    is_lost = edit file is some(opened) and not save_last(edit opened, app)
+    exit_code(ending, is_lost)
+  }) catch e {
     return io.report(1, "same-clips: can't use the terminal: {e}")
   }
 
+  // If a signal stopped the program, it exits by that signal once main has returned.
+  if received is some(signal) { Signals.exit_with_signal(signal) }
+  code
+}
+
+// Returns whether it worked. What's logged is shown once the terminal is back.
+fn save_last(edit file: SaveFile, app: App) -> Bool {
+  as_cleanup(() => file.keep(app)) catch e {
+    Log.line("same-clips: your progress wasn't saved in {file.path.display()}: {e.reason}")
+    return false
+  }
+
+  true
+}
+
+fn exit_code(ending: ui.Ending, is_lost: Bool) -> u8 {
   match ending {
-    :quit => 0
+    :quit => if is_lost { 1 } else { 0 }
     :interrupted => 130  // as a shell reports Ctrl-C
   }
+}
+
+fn refuse(file: Str, reason: LogLine) -> u8 {
+  io.report(1, "same-clips: can't use {file}: {reason}. To play without saving, use --no-save.")
+}
+
+pub fn main() -> u8 {
+  options = cli.read<Options>("same-clips") catch e { return cli.report(e) }
+  seed = Random.below(Int.max_value())
+  if options.no_save { return play(App.new(seed), none) }
+
+  path = options.save?.path()
+    else save_file.usual_path()
+    else return refuse("~/.local/state/same-clips/save", "neither HOME nor XDG_STATE_HOME is set")
+  (file, game) = save_file.open(path, seed) catch e { return refuse(path.display(), e.reason) }
+  play(game, file)
 }

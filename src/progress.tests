@@ -1,0 +1,221 @@
+// These tests start the real main again and again, on a simulated machine.
+import file_details
+import extra/tui
+import server/scenarios {
+  HostProcess, becomes_true, main_host, read_file, run_command, start_command, wait, write_file,
+}
+import ./main
+import ./save
+
+const usual_file = "/home/pat/.local/state/same-clips/save"
+
+fn at_home(settings: [Str] = ["HOME=/home/pat"], scene: fn()) {
+  scenarios.run(main.main, autostart: false, settings: settings, scene)
+}
+
+fn screen(game: HostProcess) -> Text {
+  var pane = tui.Pane.new(80, 24, 0)
+  _ = pane.push(game.terminal_output().bytes)
+  pane.frame(0).text()
+}
+
+fn start(arguments: Str = "") -> HostProcess {
+  game = start_command(arguments, has_terminal: true)
+  expect becomes_true(1s, () => screen(game).contains("Levels"))
+  game
+}
+
+// Types the keys, and returns the screen a moment later.
+fn press(game: HostProcess, keys: Str) -> Text {
+  game.type_text(keys)
+  wait(100ms)
+  screen(game)
+}
+
+fn quit(game: HostProcess, keys: Str = "") {
+  game.type_text("{keys}q")
+  expect game.wait_for_exit(1s) == 0
+}
+
+fn shows(text: Str, parts: [Str]) {
+  for part in parts { expect text.contains(part) }
+}
+
+test "a win, a recut and the comments come back" with scenarios {
+  at_home(() => {
+    quit(start(), "\ra4\r\ra1")
+    game = start()
+    expect screen(game).contains("1 won")
+    level = press(game, "\r")
+    shows(level, ["Level 1:", "1 [A]", "2 [B]", "3 [C]", "4 [D]", "✓ won  1 screening", "✓ Ada"])
+    shows(level, ["“The dog ate the cake!", "comments on your last screening, BCDA"])
+    expect not level.contains("That's a wrap") and not level.contains("●")
+    quit(game)
+  })
+}
+
+test "a screening that was playing has ended, and counts" with scenarios {
+  at_home(() => {
+    first = start()
+    expect press(first, "\ra4\r").contains("► 1 [B]")
+    quit(first)
+    game = start()
+    level = press(game, "\r")
+    shows(level, ["1 [B]", "2 [C]", "3 [D]", "4 [A]", "✓ won  1 screening", "That's a wrap"])
+    shows(level, ["“The dog ate the cake!", "[A].”"])
+    quit(game)
+  })
+}
+
+test "random levels come back, and deleted ones don't" with scenarios {
+  at_home(() => {
+    first = start()
+    dealt = List.filled_by(3, _ => (press(first, "r"), press(first, "l")).0)
+    quit(first)
+
+    second = start()
+    expect [press(second, "kk\r"), press(second, "n"), press(second, "n")] == dealt[..]
+    expect press(second, "lkd").contains("Delete level 14? y/n")
+    expect press(second, "y\r") == dealt[2].replace("Level 15", "Level 14")
+    expect press(second, "ldy\r") == dealt[0]
+    expect not press(second, "lkd").contains("y/n")
+    quit(second)
+
+    third = start()
+    expect press(third, "jjj\r") == dealt[0]
+    expect not dealt.has(press(third, "n").replace("Level 14", "Level 13"))
+    quit(third)
+  })
+}
+
+test "a level that's started over stays that way" with scenarios {
+  at_home(() => {
+    quit(start(), "\ra4\r\ra1")
+    second = start()
+    expect press(second, "xq").contains("1 won") and second.exit_code() is none
+    expect press(second, "xy").contains("0 won")
+    fresh = press(second, "\r")
+    shows(fresh, ["1 [A]", "2 [B]", "3 [C]", "4 [D]", "0 screenings", "No comment yet."])
+    quit(second)
+
+    third = start()
+    expect screen(third).contains("0 won") and press(third, "\r") == fresh
+    quit(third)
+  })
+}
+
+test "Ctrl-C, a signal or the end of the input loses nothing" with scenarios {
+  at_home(() => {
+    first = start()
+    _ = press(first, "\rh")
+    _ = press(first, "a4\r")
+    match each("Ctrl-C", "term", "hup", "closed") {
+      "Ctrl-C" => first.type_text("\x03")
+      "term" => first.signal(:term)
+      "hup" => first.signal(:hup)
+      else => first.close_input()
+    }
+
+    expect first.wait_for_exit(1s) is not none
+    game = start()
+    expect press(game, "\r").contains("✓ won  1 hint, 1 screening")
+    quit(game)
+  })
+}
+
+test "progress goes where it's told, in folders that are made for it" with scenarios {
+  (state_home, arguments, file) = each(
+    ("XDG_STATE_HOME=/state", "", "/state/same-clips/save"),
+    ("XDG_STATE_HOME=", "", usual_file),
+    ("XDG_STATE_HOME=/state", "--save new/folder/mine", "new/folder/mine"),
+  )
+  at_home(["HOME=/home/pat", state_home], () => {
+    quit(start(arguments), "\ra4\r")
+    expect save.decode((read_file(file) else "").bytes, 0).round().has_been_won
+    expect (read_file(usual_file) is none) == (file != usual_file)
+  })
+}
+
+fn expect_refusal(arguments: Str, file: Str, reason: Str) {
+  before = main_host().edit_disk(disk => disk.files.get(file).map(contents => copy contents))
+  result = run_command(arguments, has_terminal: true)
+  expect result.exit_code == 1 and result.stdout == "" and result.stderr.lines().size == 1
+  shows(result.stderr, [file, reason, "--no-save"])
+  expect main_host().edit_disk(disk => disk.files.get(file) == before)
+}
+
+test "a file that isn't a whole and fair save is refused, and left alone" with scenarios {
+  at_home(() => {
+    quit(start(), "\rnnhhe1\r\rb2 ")
+    whole = read_file(usual_file) else panic("there's no save")
+    (contents, reason): (Text, Str) = each(
+      ("hello", "isn't a save"),
+      ("", "empty"),
+      (whole[..whole.size / 2], "cut short"),
+      (whole.replace(`["E","B",`, `["E","E",`), "level 3 breaks the game's rules"),
+    )
+    write_file("other", contents)
+    expect_refusal("--save other", "other", reason)
+    expect read_file("other.lock") is none
+  })
+}
+
+test "--no-save plays a new game, and touches no file" with scenarios {
+  at_home(() => {
+    write_file(usual_file, "hello")
+    expect_refusal("", usual_file, "isn't a save")
+    changes = main_host().edit_disk(disk => disk.changes_tried)
+    game = start("--no-save")
+    expect screen(game).contains("0 won")
+    quit(game, "\ra4\r")
+    expect read_file(usual_file) == "hello"
+    expect main_host().edit_disk(disk => disk.changes_tried) == changes
+    expect run_command("--no-save --save a", has_terminal: true).exit_code == 2
+  })
+}
+
+test "a place that can't be read or written is refused" with scenarios {
+  at_home(() => {
+    quit(start("--save folder/a"))
+    expect_refusal("--save folder", "folder", "can't be read")
+    expect_refusal("--save folder/a/b", "folder/a/b", "can't be written")
+    main_host().edit_disk(disk => { disk.free_bytes = 0 })
+    expect_refusal("--save folder/a", "folder/a", "can't be written")
+    expect_refusal("--save folder/b", "folder/b", "can't be written")
+    main_host().edit_disk(disk => { disk.denied = ["folder/a"] })
+    expect_refusal("--save folder/a", "folder/a", "can't be read")
+  })
+}
+
+test "with no home, there's no place for a save" with scenarios {
+  at_home(["HOME="], () => expect_refusal("", "~/.local/state/same-clips/save", "HOME"))
+}
+
+test "a file is for one game at a time, by any name, until that game is killed" with scenarios {
+  at_home(() => {
+    first = start("--save a")
+    _ = press(first, "\rh")
+    main_host().run_function(() => file_details.make_symlink("a", "link"))
+    for name in ["a", "./a", "link"] { expect_refusal("--save {name}", name, "another game") }
+    quit(start("--save b"))
+    first.signal(:kill)
+    expect first.wait_for_exit(1s) is not none
+    quit(start("--save a"))
+  })
+}
+
+test "of games that start together on one file, just one runs" with scenarios {
+  at_home(() => {
+    games = simulate(only: [], () => {
+      started = List.filled_by(3, _ => start_command("", has_terminal: true))
+      expect becomes_true(1m, () => {
+        started.all(game => game.exit_code() is not none or screen(game).contains("Levels"))
+      })
+
+      started
+    })
+
+    expect games.count(game => game.exit_code() == 1) == 2
+    quit(games.first_where(game => game.exit_code() is none) else panic("none is running"))
+  })
+}
