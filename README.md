@@ -33,6 +33,8 @@ In `$XDG_STATE_HOME/same-clips/save`, or `~/.local/state/same-clips/save` if tha
 
 The game refuses to start, with one line and the exit code 1, if the file can't be read or written, isn't a whole save, breaks the game's rules or is in use. It leaves such a file as it is.
 
+The game saves as you play. If a save fails, play goes on, and the top line says "not saved" until one works.
+
 ## What's proved
 The claims take each habit's meaning from src/habits.stet, which restates the rules page and calls none of the game's code. The game's own code has no index or conversion that can fail. It can still panic in three places that are written for a programmer's mistake, and the proofs don't rule those out, or a panic inside a library.
 

@@ -10,8 +10,8 @@ import ./timeline
 
 pub const time_per_clip = 800ms
 
-pub fn show(edit app: App, rows: Size) {
-  draw(app, rows)
+pub fn show(edit app: App, rows: Size, is_unsaved: Bool) {
+  draw(app, rows, is_unsaved)
   if app.round().playhead is not none {
     if ui.every("playback {app.current} {app.round().screenings}", time_per_clip) {
       app.play_next_clip()
@@ -39,10 +39,10 @@ pub fn show(edit app: App, rows: Size) {
   if ui.is_pressed(:escape) or ui.is_pressed(:char('l')) { app.show_page(:menu) }
 }
 
-fn draw(app: App, rows: Size) {
+fn draw(app: App, rows: Size, is_unsaved: Bool) {
   round = app.round()
   title = [run("Level {app.current + 1}: ", look.faint), run(round.level.title, look.accent)]
-  look.spread(title, " ", score(round))
+  look.spread(look.save_warning(is_unsaved) + title, " ", score(round))
 
   gap = if has_room_for_gaps(round, rows) { 1 } else { 0 }
   ui.scroll("level {app.current}", takes_focus: false, () => ui.column(gap: gap, () => {

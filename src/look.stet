@@ -64,6 +64,11 @@ pub fn spread(left: [Run], filler: Str, right: [Run]) {
   })
 }
 
+// This goes before a page's title, so that it stays on the top line when that wraps.
+pub fn save_warning(is_unsaved: Bool) -> List<Run> {
+  if is_unsaved { [run("not saved  ", failure)] } else { [] }
+}
+
 // Lists keys, each with what it does.
 pub fn key_line(keys: [(Str, Str)]) {
   ui.styled_text(keys.flat_map(((key, action)) => [run(key, accent), run(" {action}  ", faint)]))

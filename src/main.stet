@@ -6,9 +6,11 @@ must only panic explicitly
 import cli
 import io
 import screen_io { ScreenIo }
+import tasks
 import terminal
 import extra/term_ui as ui
 import ./app { App }
+import ./autosave { Autosave, Outbox }
 import ./save_file { SaveFile }
 import ./view
 
@@ -25,15 +27,16 @@ const time_to_stop = 5s
 
 // Takes over the terminal, runs the view until it ends, and then puts the terminal back. Returns
 // the exit code.
-fn play(take game: App, take save_to: SaveFile?) -> u8 {
-  var app = game, file = save_to
-  (code, received) = terminal.full_screen(time_to_stop, screen => with ScreenIo = screen.io() {
-    ending = ui.run(edit app, (edit draft, edit provider) => with ui.View = edit provider {
-      view.show(edit draft)
-    })
+fn play(game: App, take save_to: SaveFile?) -> u8 {
+  var file = save_to
+  (code, received) = terminal.full_screen(time_to_stop, screen => with Autosave = Outbox.new(game) {
+    (_, (ending, last)) = tasks.all(
+      () => if edit file is some(opened) { autosave.run(edit opened) },
+      () => with ScreenIo = screen.io() { run_view(game) },
+    )
 
     // Signals are only held off until the screen is left, so the last save comes before that.
-    is_lost = edit file is some(opened) and not save_last(edit opened, app)
+    is_lost = edit file is some(opened) and not save_last(edit opened, last)
     exit_code(ending, is_lost)
   }) catch e {
     return io.report(1, "same-clips: can't use the terminal: {e}")
@@ -42,6 +45,19 @@ fn play(take game: App, take save_to: SaveFile?) -> u8 {
   // If a signal stopped the program, it exits by that signal once main has returned.
   if received is some(signal) { Signals.exit_with_signal(signal) }
   code
+}
+
+// Returns how the view ended, and the game as it was left.
+fn run_view(take game: App) -> (ui.Ending, App) {
+  var app = game
+  options = ui.Options { redraw_on: autosave.tried }
+  ending = ui.run(edit app, options, (edit draft, edit provider) => with ui.View = edit provider {
+    view.show(edit draft, is_unsaved: Autosave.has_failed())
+    Autosave.offer(draft)
+  })
+
+  Autosave.close()
+  (ending, app)
 }
 
 // Returns whether it worked. What's logged is shown once the terminal is back.

@@ -7,14 +7,14 @@ import ./round { Round }
 // With fewer, the opening words could leave no room for the levels.
 const min_rows_for_intro = 18
 
-pub fn show(edit app: App, rows: Size) {
+pub fn show(edit app: App, rows: Size, is_unsaved: Bool) {
   ui.column(height: :fill, gap: 1, () => {
     title = [
       run("▌▌ ", look.faint),
       run("SAME CLIPS, ", look.strong),
       run("DIFFERENT STORY", look.accent),
     ]
-    ui.styled_text(title)
+    ui.styled_text(look.save_warning(is_unsaved) + title)
     if rows >= min_rows_for_intro {
       ui.text(
         "Every clip is true. Only the order is yours. Study your viewers' habits, and cut a video "

@@ -1,8 +1,10 @@
 // These tests start the real main again and again, on a simulated machine.
 import file_details
+import io
 import extra/tui
 import server/scenarios {
-  HostProcess, becomes_true, main_host, read_file, run_command, start_command, wait, write_file,
+  HostProcess, becomes_true, main_host, power_loss, read_file, run_command, start_command,
+  set_disk_fault, wait, write_file,
 }
 import ./main
 import ./save
@@ -217,5 +219,108 @@ test "of games that start together on one file, just one runs" with scenarios {
 
     expect games.count(game => game.exit_code() == 1) == 2
     quit(games.first_where(game => game.exit_code() is none) else panic("none is running"))
+  })
+}
+
+test "a kill loses nothing that's a second old" with scenarios {
+  at_home(() => {
+    first = start()
+    _ = press(first, "\rnnhhe1\r\r")
+    expect press(first, "b2 ").contains("↕ 2 [B]")
+    wait(900ms)
+    first.signal(:kill)
+
+    game = start()
+    level = press(game, "\r")
+    shows(level, ["Level 3:", "1 [E]", "> 2 [B]", "3 [A]", "4 [C]", "5 [D]", "✗ Ada", "✗ Ben"])
+    shows(level, ["2 hints, 1 screening", "one winning cut starts DE)", "last screening, EABCD"])
+    expect press(game, "h").contains("one winning cut starts DEB)")
+    quit(game)
+  })
+}
+
+fn top_line(game: HostProcess) -> Text { screen(game).lines()[0] }
+
+test "a failed save is shown until one works" with scenarios {
+  at_home(() => {
+    first = start()
+    _ = press(first, "j".repeat(11) + "\r")
+    wait(1s)
+    set_disk_fault(each(:full, :error))
+    _ = press(first, "h\r\r")
+    wait(900ms)
+    shows(top_line(first), ["not saved", "Level 12", "1 hint, 1 screening"])
+    expect screen(first).contains("7 [G]") and screen(first).count("”") == 3
+    expect press(first, "l").lines()[0].contains("not saved")
+
+    set_disk_fault(:ok)
+    _ = press(first, "\ra2")
+    wait(900ms)
+    expect not screen(first).contains("not saved")
+    first.signal(:kill)
+
+    game = start()
+    level = press(game, "\r")
+    shows(level, ["1 hint, 1 screening", "1 [B]", "2 [A]", "3 [C]", "7 [G]"])
+    quit(game)
+  })
+}
+
+test "a failed save is tried again on quitting" with scenarios {
+  at_home(() => {
+    first = start()
+    set_disk_fault(:full)
+    expect press(first, "\rh").contains("not saved")
+    set_disk_fault(:ok)
+    quit(first)
+    game = start()
+    expect press(game, "\r").contains("1 hint")
+    quit(game)
+  })
+}
+
+test "if the last save fails, the game says why, and the file keeps the one before" with scenarios {
+  (key, code) = each(("q", 1), ("\x03", 130))
+  at_home(() => {
+    game = start()
+    before = read_file(usual_file)
+    set_disk_fault(:full)
+    game.type_text("\rh{key}")
+    expect game.wait_for_exit(1s) == code and read_file(usual_file) == before
+    shows(game.stderr(), ["wasn't saved", usual_file, "the disk is full"])
+  })
+}
+
+test "a game whose folder is removed makes it again, unless another game has" with scenarios {
+  at_home(() => {
+    first = start("--save folder/a")
+    main_host().run_function(() => io.remove_tree("folder"))
+    second = start("--save folder/a")
+    before = read_file("folder/a")
+    expect press(first, "\rh").contains("not saved") and read_file("folder/a") == before
+    quit(second)
+
+    main_host().run_function(() => io.remove_tree("folder"))
+    _ = press(first, "h")
+    wait(1s)
+    expect not screen(first).contains("not saved")
+    expect_refusal("--save folder/a", "folder/a", "another game")
+    quit(first)
+  })
+}
+
+test "whatever fails, the file holds a whole save, with all that a clean quit had" with scenarios {
+  at_home(() => {
+    quit(start(), "\ra4\r")
+    code = simulate(() => {
+      game = start_command("", has_terminal: true)
+      _ = becomes_true(1m, () => game.exit_code() is not none or screen(game).contains("Levels"))
+      for keys in ["j\rh", "h", "hq"] { _ = press(game, keys) }
+      game.wait_for_exit(1m)
+    })
+
+    power_loss()
+    saved = save.decode((read_file(usual_file) else "").bytes, 0)
+    expect saved.rounds[0].has_been_won and (code != 0 or saved.rounds[1].hints == 3)
   })
 }

@@ -6,7 +6,7 @@ import ./app { App }
 import ./save
 
 // A save puts a new file at `path`, so the lock is on another file beside it.
-pub type SaveFile { pub readonly path: Path, lock: io.Lock, has_failed: Bool = false }
+pub type SaveFile { pub readonly path: Path, lock: io.Lock, pub readonly has_failed: Bool = false }
 
 // Why a file can't be used.
 pub data Trouble { reason: LogLine }
