@@ -5,7 +5,7 @@ import ./desk { time_per_clip }
 import ./level { Goal, Level }
 import ./model
 
-type Player { app: App, session: ui.Session }
+type Player { app: App, session: ui.Session, is_unsaved: Bool = false }
 
 fn Player.at_menu(size: (Int, Int) = (80, 24)) -> Player {
   Player { app: App.new(0), session: ui.Session.new(size) }
@@ -21,8 +21,11 @@ fn Player.new(size: (Int, Int) = (80, 24)) -> Player {
 // Types the keys, and returns the text on the screen.
 fn Player.press(edit self, keys: Str) -> Text {
   @session.send_keys(keys)
+  is_unsaved = @is_unsaved
   edit app = @app
-  @session.render((edit provider) => with ui.View = edit provider { show(edit app) }).text()
+  @session
+    .render((edit provider) => with ui.View = edit provider { show(edit app, is_unsaved) })
+    .text()
 }
 
 fn Player.wait(edit self, time: Duration) -> Text {
@@ -605,4 +608,40 @@ test "the list's columns line up where the numbers get longer" {
   rows = player.press("l").lines().filter(row => row.contains(" clips for "))
   expect rows.any(row => row.contains(" 99  ")) and rows.any(row => row.contains(" 101  "))
   expect Set.of(rows.map(row => row.find_bytes(" clips for "))).size == 1
+}
+
+// The list with a thousand random levels, at the last one. They have the longest title.
+fn Player.with_long_list(size: (Int, Int)) -> Player {
+  var app = App.new(0)
+  while app.round().level.story is not :beach or app.round().level.clips.size < 7 {
+    app.deal_level()
+  }
+
+  rounds = app.rounds[..12] + List.filled(1000, app.round())
+  Player { app: App.resume(rounds, 1011, 0), session: ui.Session.new(size), is_unsaved: true }
+}
+
+test "the questions, the warning and the picked level can be read in any terminal" {
+  var player = Player.with_long_list((80, 24))
+  for columns in min_columns..=80 {
+    for rows in [min_rows, 17, 18, 24] {
+      player.session = ui.Session.new((columns, rows))
+      list = player.press("")
+      expect list.lines()[0].contains("not saved") and list.contains("1012  The sandcastle")
+      expect player.press("x").contains("Start level 1012 over? y/n")
+      expect player.press("nd").contains("Delete level 1012? y/n")
+      expect player.press("n\r").lines()[0].contains("not saved")
+      expect player.press("g").contains(player.picked())
+      _ = player.press("l")
+    }
+  }
+}
+
+test "the warning takes no room from the largest level, or from the list" {
+  var player = Player.with_long_list((80, 24))
+  expect not player.press("").contains("…")
+  answer = keys_for(letters(player.app.round().level.answer))
+  screen = player.press("\r" + "h".repeat(7) + answer + "\r\r".repeat(100))
+  expect fits(screen) and screen.count("”") == 3
+  expect screen.lines()[0].contains(each("not saved", "affair", "✓ won  7 hints, 100 screenings"))
 }
