@@ -179,7 +179,7 @@ test "--no-save plays a new game, and touches no file" with scenarios {
 test "a place that can't be read or written is refused" with scenarios {
   at_home(() => {
     quit(start("--save folder/a"))
-    expect_refusal("--save folder", "folder", "can't be read")
+    expect_refusal("--save folder", "folder", "can't be read (it's a folder)")
     expect_refusal("--save folder/a/b", "folder/a/b", "can't be written")
     main_host().edit_disk(disk => { disk.free_bytes = 0 })
     expect_refusal("--save folder/a", "folder/a", "can't be written")

@@ -79,7 +79,7 @@ fn read(path: Path) -> List<u8>? {
     found = try io.stat(path)
 
     // Reading a pipe or a device might never end.
-    if found.kind is not :file { fail io.error(path, :not_file) }
+    if found.kind is not :file | :folder { fail io.error(path, :not_file) }
     io.read(path)
   } catch e {
     fail Trouble { reason: "it can't be read ({e.reason})" }
