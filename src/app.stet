@@ -11,9 +11,10 @@ pub type Page = menu | desk
 // What the player is asked about the picked level, before anything is taken away.
 pub type Question = start_over | delete
 
-// Each level keeps its own round, so the player can leave one and come back to it.
+// Each level keeps its own round, so the player can leave one and come back to it. The whole game
+// is copied at each key, so the rounds are frozen, which lets the copies share them.
 pub type App {
-  pub readonly rounds: List<Round>,
+  pub readonly rounds: List<Frozen<Round>>,
   pub readonly current: Size = 0,
   pub readonly page: Page = :menu,
   pub readonly shows_rules: Bool = false,
@@ -55,27 +56,29 @@ spec fn is_staying(before: App, after: App) -> Bool {
 
 // The seed only chooses which levels are dealt after the campaign's.
 pub fn App.new(seed: Int) -> App {
-  App { rounds: campaign.levels().map(level => Round.new(level)), rng: random.new(seed) }
+  App { rounds: campaign.levels().map(level => Frozen.of(Round.new(level))), rng: random.new(seed) }
 }
 
 // Carries on from a save, at the list of levels.
-pub fn App.resume(take rounds: List<Round>, current: Size, seed: Int) -> App {
+pub fn App.resume(take rounds: List<Frozen<Round>>, current: Size, seed: Int) -> App {
   require current < rounds.size, rounds.size >= campaign.level_count
 
   App { rounds, current, rng: random.new(seed) }
 }
 
-pub fn App.round(self) -> read Round { @rounds[@current] }
+pub fn App.round(self) -> read Round { @rounds[@current].value }
 
-pub fn App.move(edit self, move: Move) { @rounds[@current].move(move) }
+pub fn App.move(edit self, move: Move) { @rounds[@current].edit_value(round => round.move(move)) }
 
-pub fn App.screen(edit self) { @rounds[@current].screen() }
+pub fn App.screen(edit self) { @rounds[@current].edit_value(round => round.screen()) }
 
-pub fn App.play_next_clip(edit self) { @rounds[@current].play_next_clip() }
+pub fn App.play_next_clip(edit self) {
+  @rounds[@current].edit_value(round => round.play_next_clip())
+}
 
-pub fn App.skip_playback(edit self) { @rounds[@current].skip_playback() }
+pub fn App.skip_playback(edit self) { @rounds[@current].edit_value(round => round.skip_playback()) }
 
-pub fn App.take_hint(edit self) { @rounds[@current].take_hint() }
+pub fn App.take_hint(edit self) { @rounds[@current].edit_value(round => round.take_hint()) }
 
 pub fn App.show_page(edit self, page: Page) {
   @skip_playback()
@@ -96,7 +99,7 @@ pub fn App.is_on_last_level(self) -> Bool { @current + 1 == @rounds.size }
 
 // Adds a new level to the end of the list, and opens it.
 pub fn App.deal_level(edit self) {
-  @rounds.push(Round.new(dealer.deal(edit @rng)))
+  @rounds.push(Frozen.of(Round.new(dealer.deal(edit @rng))))
   @choose_level(@rounds.size - 1)
   @page = :desk
 }
@@ -135,7 +138,7 @@ pub fn App.confirm(edit self) {
 
   question = @question.take() else return
   match question {
-    :start_over => @rounds[@current] = Round.new(@round().level)
+    :start_over => @rounds[@current] = Frozen.of(Round.new(@round().level))
     :delete => {
       _ = @rounds.remove(@current)
       if @current == @rounds.size { @current -= 1 }

@@ -51,7 +51,7 @@ fn resume(saved: Save, seed: Int) -> App {
   levels = campaign.levels()
   if saved.campaign.size != levels.size { fail Flaw.missing_level }
 
-  var rounds = List<Round>()
+  var rounds = List<Frozen<Round>>()
   for index, level in levels { add_round(edit rounds, level, saved.campaign[index]) }
   for random in saved.random {
     add_round(edit rounds, dealer.remake(random.recipe), random.progress)
@@ -61,8 +61,8 @@ fn resume(saved: Save, seed: Int) -> App {
   App.resume(rounds, saved.current, seed)
 }
 
-fn add_round(edit rounds: List<Round>, made: Level?, progress: Progress) {
+fn add_round(edit rounds: List<Frozen<Round>>, made: Level?, progress: Progress) {
   level = made else fail Flaw.forbidden_level(rounds.size)
   round = Round.resume(level, progress) else fail Flaw.forbidden_level(rounds.size)
-  rounds.push(round)
+  rounds.push(Frozen.of(round))
 }

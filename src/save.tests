@@ -47,10 +47,10 @@ test "any game comes back as it was left" (seed: Int, actions: List<Action>) {
   expect back.current == left.current and back.page is :menu and back.question is none
   expect back.rounds.size == left.rounds.size
   for index, round in left.rounds {
-    var settled = copy round
+    var settled = copy round.value
     settled.skip_playback()
     if settled.cut.is_holding { settled.move(:grab_or_drop) }
-    expect back.rounds[index] == settled
+    expect back.rounds[index].value == settled
   }
 }
 

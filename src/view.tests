@@ -544,7 +544,7 @@ test "x and then y starts the picked level over, and no other" {
   expect player.press("x").contains("Start level 2 over? y/n")
   expect player.press("").contains("2 won")
   expect player.press("y").contains("1 won") and not player.press("").contains("y/n")
-  expect player.app.rounds[0] == first and player.app.round() == App.new(0).rounds[1]
+  expect player.app.rounds[0] == first and player.app.round() == App.new(0).rounds[1].value
   expect player.press("\r").contains(each("1 [A]", " 0 screenings", "No comment yet."))
 }
 
@@ -617,7 +617,7 @@ fn Player.with_long_list(size: (Int, Int)) -> Player {
     app.deal_level()
   }
 
-  rounds = app.rounds[..12] + List.filled(1000, app.round())
+  rounds = app.rounds[..12] + List.filled(1000, app.rounds[app.current])
   Player { app: App.resume(rounds, 1011, 0), session: ui.Session.new(size), is_unsaved: true }
 }
 
