@@ -1,0 +1,80 @@
+#!/usr/bin/env python3
+"""Runs the built program, PROGRAM, for what a simulated machine can't show: a window that's really
+closed, a real kill and lock, and the speed with 1,000 random levels. src/progress.tests has the rest.
+"""
+import fcntl, json, os, pty, select, signal, statistics, struct, termios, time
+
+END_OF_FRAME = "\x1b[?2026l"
+
+
+class Game:
+    def __init__(self):
+        self.pid, self.terminal = pty.fork()
+        if self.pid == 0:
+            fcntl.ioctl(0, termios.TIOCSWINSZ, struct.pack("HHHH", 24, 80, 0, 0))
+            program = os.environ["PROGRAM"]
+            os.execve(program, [program], {"TERM": "xterm", "HOME": os.getcwd()})
+
+    def press(self, keys, expected):
+        """Types the keys, and returns the seconds until the program writes what's expected."""
+        began, output = time.monotonic(), b""
+        os.write(self.terminal, keys.encode())
+        while expected.encode() not in output:
+            assert select.select([self.terminal], [], [], 10)[0], f"no {expected!r} in {output!r}"
+            output += os.read(self.terminal, 65536)
+        return time.monotonic() - began
+
+    def exit_code(self):
+        return os.waitstatus_to_exitcode(os.waitpid(self.pid, 0)[1])
+
+    def close_window(self):
+        os.close(self.terminal)
+        assert self.exit_code() == -signal.SIGHUP
+
+
+def start():
+    game = Game()
+    game.press("", "Levels")
+    return game
+
+
+# Closing the window keeps a hint that's too new to have been saved in the background.
+game = start()
+game.press("\rh", "starts D)")
+game.press("h", "starts DB)")
+game.close_window()
+
+game = start()
+game.press("\r", "starts DB)")
+second = Game()
+second.press("", "another game is using it")
+assert second.exit_code() == 1
+
+# A kill loses nothing that's a second old, and lets go of the file.
+game.press("h", "starts DBC)")
+time.sleep(1)
+os.kill(game.pid, signal.SIGKILL)
+game.exit_code()
+game = start()
+game.press("\r", "starts DBC)")
+
+# Dealing 1,000 levels would be slow, so this repeats 20.
+for _ in range(20):
+    game.press("l", "Levels")
+    game.press("r", "Must believe")
+    game.press("h\r\r", "“")
+game.close_window()
+
+path = ".local/state/same-clips/save"
+with open(path) as file:
+    save = json.load(file)
+save.update(random=save["random"] * 50, current=1011)
+with open(path, "w") as file:
+    json.dump(save, file)
+
+game = Game()
+start_time = game.press("", "1012")
+key_time = statistics.median(game.press("k", END_OF_FRAME) for _ in range(100))
+game.close_window()
+print(f"1,000 random levels: {start_time:.3f} s to start, and {key_time:.4f} s for a key")
+assert start_time < 1 and key_time < 0.05
