@@ -34,13 +34,29 @@ pub fn letter_list(clips: [Clip]) -> List<Char> { clips.map(clip => clip.letter)
 // Puts the clips in the order of these letters. Returns none unless that uses each clip once.
 pub fn arrange(clips: [Clip], order: [Char]) -> List<Clip>? {
   claim if result is some(video) { is_permutation(video, clips) and letter_list(video) == order }
+  claim if is_permutation(order, clips.map(clip => clip.letter)) { result is not none }
 
   var unused = copy clips, video = List<Clip>()
-  for letter in order {
+  for done, letter in order {
+    invariant is_permutation(video + unused, clips)
+    invariant video.map(clip => clip.letter) == order[..done]
+    invariant if is_permutation(order, clips.map(clip => clip.letter)) {
+      is_permutation(order[done..], unused.map(clip => clip.letter))
+    }
+
     video.push(unused.remove(try unused.find_where(clip => clip.letter == letter)))
   }
 
   if unused.is_empty() { video } else { none }
+}
+
+// Where the letters all differ, an order's letters are enough to bring it back.
+pub proof fn letters_keep_an_order(clips: [Clip], video: [Clip]) {
+  require clips.all_distinct(clip => clip.letter), is_permutation(video, clips)
+
+  claim if arrange(clips, letter_list(video)) returns arranged { arranged == video }
+
+  permutation_map(video, clips, clip => clip.letter)
 }
 
 pub fn every_order(clips: [Clip]) -> List<List<Clip>> {

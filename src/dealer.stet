@@ -88,6 +88,7 @@ pub fn remake(recipe: Recipe) -> Level? {
 
 // No two viewers may agree, and at most one may have nobody to name.
 fn is_a_dispute(level: Level) -> Bool {
+  claim if result { level.goals.all_distinct(goal => goal.belief) }
   claim if result {
     level.goals.count(goal => goal.belief is :made(_, some(_))) >= level.goals.size - 1
   }

@@ -81,6 +81,23 @@ pub fn Round.resume(level: Level, progress: Progress) -> Round? {
   Round { level, cut: Cut.new(video, cursor), screened, screenings, hints, has_been_won }
 }
 
+// A round is never refused, and comes back just as it was left.
+pub proof fn a_round_comes_back(left: Round) {
+  claim if Round.resume(left.level, left.progress()) returns resumed {
+    resumed is some(back)
+      and back.level == left.level
+      and back.cut.clips == left.cut.clips
+      and back.cut.cursor == left.cut.cursor
+      and back.screened == left.screened
+      and back.screenings == left.screenings
+      and back.hints == left.hints
+      and back.has_been_won == left.has_been_won
+  }
+
+  clips.letters_keep_an_order(left.level.clips, left.cut.clips)
+  if left.screened is some(video) { clips.letters_keep_an_order(left.level.clips, video) }
+}
+
 pub fn Round.move(edit self, move: Move) {
   claim @has_been_won == old @has_been_won and @screened == old @screened
   claim obeys(old @cut, move, @cut)

@@ -48,6 +48,14 @@ pub fn decode(contents: [u8], seed: Int) -> App {
 }
 
 fn resume(saved: Save, seed: Int) -> App {
+  // Each level gets its own progress, and none is added or left out.
+  claim if succeeds {
+    result.current == saved.current
+      and result.page is :menu
+      and result.rounds.map(round => round.progress())
+        == saved.campaign + saved.random.map(random => random.progress)
+  }
+
   levels = campaign.levels()
   if saved.campaign.size != levels.size { fail Flaw.missing_level }
 

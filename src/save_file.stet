@@ -19,6 +19,11 @@ pub fn usual_path() -> Path? {
 
 // Takes the file for this game, and returns the game that it holds, or a new one if it's missing.
 pub fn open(named: Path, seed: Int) -> (SaveFile, App) {
+  // Nothing is written without the lock, or unless it has been accepted as a save.
+  claim before io.save(target, written, _) {
+    take_lock(target) returned _ and decode(written, _) returned _
+  }
+
   // This first look is so that no lock is left beside a file that has nothing to do with the game.
   if read(named) is some(found) { _ = decode(found, seed) }
 
@@ -35,6 +40,9 @@ pub fn open(named: Path, seed: Int) -> (SaveFile, App) {
 
 // Saves the game, unless the file already holds it.
 pub fn SaveFile.keep(edit self, game: App) {
+  claim before io.save(_, written, _) { last save.encode returned whole and written == whole.bytes }
+  claim fails == @has_failed
+
   contents = save.encode(game)
   if not @has_failed and @holds(contents) { return }
 
