@@ -55,8 +55,6 @@ pub proof fn letters_keep_an_order(clips: [Clip], video: [Clip]) {
   require clips.all_distinct(clip => clip.letter), is_permutation(video, clips)
 
   claim if arrange(clips, letter_list(video)) returns arranged { arranged == video }
-
-  permutation_map(video, clips, clip => clip.letter)
 }
 
 pub fn every_order(clips: [Clip]) -> List<List<Clip>> {

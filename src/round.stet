@@ -94,6 +94,7 @@ pub proof fn a_round_comes_back(left: Round) {
       and back.has_been_won == left.has_been_won
   }
 
+  // Both orders are saved as letters, which lose nothing.
   clips.letters_keep_an_order(left.level.clips, left.cut.clips)
   if left.screened is some(video) { clips.letters_keep_an_order(left.level.clips, video) }
 }

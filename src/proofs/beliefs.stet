@@ -9,11 +9,6 @@ proof fn one_clue(hunch: Hunch, recalled: [Clip], change: Int, place: Int) {
 
   prove every other in 0..recalled.size { fits(hunch, recalled, change, other) == (other == place) }
 
-  filter_same(
-    range_list(0, recalled.size),
-    other => fits(hunch, recalled, change, other),
-    other => other == place,
-  )
   prove every size in 0..=recalled.size {
     range_list(0, size).filter(other => other == place) == if size > place { [place] } else { [] }
   }
