@@ -1,7 +1,7 @@
 # Notes
 
 ## Open questions
-- Should a save be refused if one of its random levels is too easy? The dealer lets at most one order in 30 win, but counting the orders of 1,000 levels takes far more than the second that a start may take. So I read that as how levels are chosen, and not as a rule that a save can break. Only an edited file could hold such a level, and it's held to every other rule.
+- Should a save be refused if one of its random levels is too easy? The dealer lets at most one order in 30 win, but counting the orders of 1,000 levels takes about seven seconds, and a start may take one. So I read that as how levels are chosen, and not as a rule that a save can break. Only an edited file could hold such a level, and it's held to every other rule.
 
 ## Rules that must always hold
 1. A viewer's belief comes only from the clips that they saw before leaving, and still recall. A clip that they saw and forgot may be their reason for leaving, and for nothing else. What I put before they arrive or after they leave changes nothing.
@@ -38,3 +38,6 @@
 - Any key but `y` only cancels a question, though Ctrl-C still stops the game. Picking another level with the mouse cancels it too.
 - After a level is deleted, the pick goes to the one that takes its place, or else the last. On the first twelve, `d` does nothing.
 - The questions and "not saved" can be read down to 30 by 10.
+- A new game's save is written as the game starts. A link is followed, so it shares a lock with the file that it leads to. The `.lock` file stays after the game ends, and means nothing by itself.
+- If the save or its folder is removed during play, the next save makes it again, unless another game has taken that file meanwhile. Then this one says "not saved".
+- A save from a later version, with fields that this one doesn't know, is refused.

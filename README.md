@@ -31,12 +31,12 @@ It's best in a terminal of 80 by 24 or more, and a smaller one, down to 30 by 10
 ## Where progress is kept
 In `$XDG_STATE_HOME/same-clips/save`, or `~/.local/state/same-clips/save` if that variable is unset or empty. `--save FILE` uses another file, and `--no-save` plays a new game and touches none. A missing file means a new game, and missing folders are made. An empty file beside the save, with `.lock` added to its name, keeps a second game out.
 
-The game refuses to start, with one line and the exit code 1, if the file can't be read or written, isn't a whole save, breaks the game's rules or is in use. It leaves such a file as it is.
+The game refuses to start, with one line and the exit code 1, if the file can't be read or written, isn't a whole save, breaks the game's rules or is in use, or if there's no home folder to put it in. It leaves such a file as it is.
 
 The game saves as you play. If a save fails, play goes on, and the top line says "not saved" until one works.
 
 ## What's proved
-The claims take each habit's meaning from src/habits.stet, which restates the rules page and calls none of the game's code. The game's own code has no index or conversion that can fail. It can still panic in three places that are written for a programmer's mistake, and the proofs don't rule those out, or a panic inside a library.
+The claims take each habit's meaning from src/habits.stet, which restates the rules page and calls none of the game's code. The game's own code has no index or conversion that can fail. It can still panic in six places that are written for a programmer's mistake, and the proofs don't rule those out, or a panic inside a library.
 
 **Viewers,** for any video and any mix of habits:
 - A viewer sees, leaves, forgets, finds the change and picks a face just as their habits say.
@@ -45,12 +45,19 @@ The claims take each habit's meaning from src/habits.stet, which restates the ru
 - Nobody believes in a change, or names a face, that they didn't see or have forgotten.
 - A comment points to exactly the clips that are its reason: the two shots of the change, the faces that fit the hunch, and whatever drove its writer away. If nothing happened, it points to the shots of the thing that they recall, or if there are none, to all that they recall.
 
-**Levels,** including random ones:
+**Levels,** including random ones and those that come from a save:
 - A level has four to seven clips, with different letters from A to G, and one to three viewers.
 - It has an order of its clips that meets all of its goals.
-- Screening a cut wins it if every viewer then believes their goal. Nothing else does, and a win is never lost.
+- Screening a cut wins it if every viewer then believes their goal. Nothing else in play does.
 - Moving clips never loses or doubles one. Picking a letter picks that clip, and sending it to a place puts it there, with the others in the order that they had.
-- Playing one level leaves the others as they were, and leaving a level keeps its cut. Its hints and comments never go away.
+- Playing one level leaves the others as they were, and leaving a level keeps its cut.
+- Only a yes to a question takes away a win, a hint, a comment or a level. It starts over or deletes the level that was picked when the question was asked, and leaves the others as they were. There are always at least twelve levels. That only `y` counts as yes is tested.
+
+**Saves:**
+- Given the same level, what's saved of a player's progress is always accepted, and brings back their cut, picked clip, last screening, hints, count of screenings and win. Making a random level again from a save, and the trip through the file, are only tested.
+- A save that's accepted opens on the list, at the level that it names, with each level's own progress. No clip is held, and nothing is playing.
+- Whatever a file holds, each cut has every clip once, and a level's win agrees with its last screening and its count of screenings.
+- At the start, the save is only written once its lock has been taken, and only with bytes that the game has accepted. Later it's only written with the whole game.
 
 **The screen,** as far as the pieces of text that are built for each clip's row and for each viewer:
 - Each clip has its own letter and caption, in the order of the cut.
@@ -62,14 +69,16 @@ The claims take each habit's meaning from src/habits.stet, which restates the ru
 The compiler also checks that reactions and comments use no clock, chance or outside state, so the same order always gets the same ones.
 
 ## What's checked as the game runs
-- No level starts out won. That's checked whenever one is made. A random one that fails is dealt again, and one of the twelve would stop the game as it starts.
+- No level starts out won. That's checked whenever one is made. A random one that fails is dealt again, a save that has one is refused, and one of the twelve would stop the game as it starts.
 - In a random level, no two goals are the same, and at least two name somebody. At most one order in 30 may win it. Levels are dealt until one passes. It's proved that the rules on goals can't be skipped. The count of winning orders, and that dealing ever finds a level, are only tested.
+- A random level from a save has to have six or seven different shots of one story, and three different regular viewers. It's proved to meet the rules on goals too. Its winning orders aren't counted again (see NOTES.md).
 
 ## What's only tested
+- **Keeping progress.** Generated games are saved and read back. The real `main` is run on a simulated machine through quits, signals, kills, power cuts, a failing disk, refused files and games that start together, with a check that the file stays whole and that a refused one isn't changed. test/progress.py runs the built game through a closed window and a kill, and times it with 1,000 random levels.
 - **Words.** That a habit's description matches what it does, and the wording of beliefs and comments, are tested by examples. So is spelling out an order. Nothing compares the rules page's words with src/habits.stet, so change the two together.
 - **Layout and keys.** That each key makes the right move, that the proved text lands in the right row, the tags, the hints and the thoughts during playback are tested by pressing generated keys and comparing the screen with a plain model, src/model.tests. The tests also win each of the twelve levels from the keyboard. No test looks at colors.
 - **Fitting in 80 by 24.** Every shot, brief and regular viewer is tried, and every shape of comment that a random level can get. That the list of shapes is complete is tested on generated videos.
-- **Smaller terminals.** From 30 columns up, a level and the rules page have all the text that they have at 80. From 10 rows up, the picked clip or level, and a new hint, are scrolled into view.
+- **Smaller terminals.** From 30 columns up, a level and the rules page have all the text that they have at 80. From 10 rows up, the picked clip or level, and a new hint, are scrolled into view, and the questions and "not saved" can be read.
 
 ## The code
 | In src/ | What it has |
@@ -79,4 +88,5 @@ The compiler also checks that reactions and comments use no clock, chance or out
 | stories, footage, regulars, campaign | The words, the shots, the viewers and the twelve levels |
 | level, dealer | Goals and winning, and random levels |
 | cut, round, app | The state of the game |
+| save, save_file, autosave | What a save holds, its file and lock, and saving during play |
 | main, view, menu, rules, desk, timeline, audience, look | The terminal, its pages and their keys |
