@@ -57,7 +57,7 @@ The claims take each habit's meaning from src/habits.stet, which restates the ru
 - Given the same level, what's saved of a player's progress is always accepted, and brings back their cut, picked clip, last screening, hints, count of screenings and win. Making a random level again from a save, and the trip through the file, are only tested.
 - A save that's accepted opens on the list, at the level that it names, with each level's own progress. No clip is held, and nothing is playing.
 - Whatever a file holds, each cut has every clip once, and a level's win agrees with its last screening and its count of screenings.
-- At the start, the save is only written once its lock has been taken, and only with bytes that the game has accepted. Later it's only written with the whole game.
+- At the start, the save is only written once its lock has been taken, and only with bytes that the game has accepted. Later it's only written with all the bytes of a newly made save.
 
 **The screen,** as far as the pieces of text that are built for each clip's row and for each viewer:
 - Each clip has its own letter and caption, in the order of the cut.

@@ -56,6 +56,10 @@ fn resume(saved: Save, seed: Int) -> App {
         == saved.campaign + saved.random.map(random => random.progress)
   }
 
+  claim if succeeds {
+    every round in result.rounds { round.playhead is none and not round.cut.is_holding }
+  }
+
   levels = campaign.levels()
   if saved.campaign.size != levels.size { fail Flaw.missing_level }
 
