@@ -1,14 +1,14 @@
 # Notes
 
 ## Open questions
-- Should a save be refused if one of its random levels is too easy? The dealer lets at most one order in 30 win, but counting the orders of 1,000 levels takes about seven seconds, and a start may take one. So I read that as how levels are chosen, and not as a rule that a save can break. Only an edited file could hold such a level, and it's held to every other rule.
+- May starting over shuffle the clips into an order that wins? The ticket only rules out letter order and the cut from just before, but then Enter alone would win level 1 about one time in four, against rule 5. So I kept that rule, and a winning order is never drawn.
 
 ## Rules that must always hold
 1. A viewer's belief comes only from the clips that they saw before leaving, and still recall. A clip that they saw and forgot may be their reason for leaving, and for nothing else. What I put before they arrive or after they leave changes nothing.
 2. Every comment points to at least one clip, and only to clips that its writer saw. They're the clips that are really its reason.
 3. Nobody is blamed or thanked by a viewer who never saw them.
 4. The same order always gets the same reactions.
-5. Every level can be won, and none is won before I've moved a clip.
+5. Every level can be won, and none is won before I've moved a clip, even after I start it over.
 6. I win exactly when every viewer believes what the level asks.
 7. A video uses every clip once, so moving clips about never loses or doubles one.
 8. Every viewer watches, leaves and picks a face as their stated habits say.
@@ -16,6 +16,8 @@
 10. Starting the game again gives me back every level just as I left it, and no file can make it break its rules.
 11. However the game stops, the file holds a whole save. A file that it refuses is never changed.
 12. Only a `y` to "Start level 3 over?" or "Delete level 14?" takes away a win, a hint or a level, and only from the level that it named.
+13. Starting over changes only the level that was named, and leaves its clips, letters, viewers and goals as they were.
+14. Every screening adds one to its level's count, short of the largest count that the game can hold.
 
 ## Other rules
 - The rules page (`?`, in src/rules.stet) says how viewers think, and has to match what they do and src/habits.stet.
@@ -26,11 +28,13 @@
 - A clip keeps its letter wherever it's moved, and comments point to clips by letter.
 - Any order that meets the goals wins, and not just the one that they were taken from. It has to be screened first.
 - Every level is open from the start. It stays won, and keeps its cut, comments and hints, until the player starts it over or deletes it.
+- Starting a level over puts its clips in an order drawn by chance, and picks the one in place 1. That's never letter order, the cut from just before or an order that wins, and it varies from one start over to the next and from run to run. A new game and a newly dealt level open in letter order.
 - Comments stay up while the player recuts, and say which order they were about.
 - Two dull shots means two in all, and not two in a row.
 - A viewer who recalls only three clips keeps the last three that they saw before leaving.
 - Hints and screenings are counted, but cost nothing. Each hint gives one more clip from the start of the order that the goals were taken from.
 - In a random level, no two viewers have the same goal, and at least two of the goals name somebody. Random levels differ from run to run.
+- "At most one order in 30 wins" is how levels are dealt, and is no reason to refuse a save.
 - The game opens on the list, at the level that the player was last on. Each level has the same clip picked as before, but none is held, and a screening that was playing has ended and counts.
 - Quitting, Ctrl-C, SIGTERM or closing the window loses nothing, and being killed loses at most the last second.
 - With 1,000 random levels, the game starts within a second, keys feel immediate, and the list's columns line up.
