@@ -3,7 +3,7 @@ import random { Rng }
 import ./campaign
 import ./cut { Move }
 import ./dealer
-import ./level { Level }
+import ./level { Level, meets_all }
 import ./round { Round }
 
 pub type Page = menu | desk
@@ -54,7 +54,8 @@ spec fn is_staying(before: App, after: App) -> Bool {
     and after.shows_rules == before.shows_rules
 }
 
-// The seed only chooses which levels are dealt after the campaign's.
+// The seed only chooses which levels are dealt after the campaign's, and how a level's clips are
+// shuffled when it's started over.
 pub fn App.new(seed: Int) -> App {
   App { rounds: campaign.levels().map(level => Frozen.of(Round.new(level))), rng: random.new(seed) }
 }
@@ -132,13 +133,20 @@ pub fn App.confirm(edit self) {
       and every index, round in before { index == named or @rounds[index] == round }
   }
 
+  // A level that's started over feels new, and can't be won without moving a clip.
+  claim if (old @question) is some(:start_over) {
+    @rounds[named].cut.clips != before[named].level.clips
+      and @rounds[named].cut.clips != before[named].cut.clips
+      and not meets_all(before[named].level.goals, @rounds[named].cut.clips)
+  }
+
   claim if (old @question) is some(:delete) {
     @rounds == before[..named] + before[named + 1..] and @current == min(named, @rounds.size - 1)
   }
 
   question = @question.take() else return
   match question {
-    :start_over => @rounds[@current] = Frozen.of(Round.new(@round().level))
+    :start_over => @rounds[@current] = Frozen.of(@rounds[@current].started_over(edit @rng))
     :delete => {
       _ = @rounds.remove(@current)
       if @current == @rounds.size { @current -= 1 }
@@ -148,7 +156,9 @@ pub fn App.confirm(edit self) {
 
 spec fn is_unplayed(round: Round, level: Level) -> Bool {
   round.level == level
-    and round.cut.clips == level.clips
+    and is_permutation(round.cut.clips, level.clips)
+    and round.cut.cursor == 0
+    and not round.cut.is_holding
     and round.screened is none
     and round.screenings == 0
     and round.hints == 0

@@ -43,6 +43,20 @@ fn shows(text: Str, parts: [Str]) {
   for part in parts { expect text.contains(part) }
 }
 
+// Returns the letters of the clips on a level's page, from the top down.
+fn order_on(level: Str) -> Text {
+  var order = ""
+  for place in 1..=7 {
+    if level.cut_text(" {place} [").1 is some(rest) { order.add(rest[..1]) }
+  }
+
+  order
+}
+
+fn is_shuffle_of(order: Str, opening: Str) -> Bool {
+  order != opening and order.char_list().sorted() == opening.char_list()
+}
+
 test "a win, a recut and the comments come back" with scenarios {
   at_home(() => {
     quit(start(), "\ra4\r\ra1")
@@ -97,7 +111,8 @@ test "a level that's started over stays that way" with scenarios {
     expect press(second, "xq").contains("1 won") and second.exit_code() is none
     expect press(second, "xy").contains("0 won")
     fresh = press(second, "\r")
-    shows(fresh, ["1 [A]", "2 [B]", "3 [C]", "4 [D]", "0 screenings", "No comment yet."])
+    shows(fresh, ["0 screenings", "No comment yet."])
+    expect is_shuffle_of(order_on(fresh), "ABCD")
     quit(second)
 
     third = start()

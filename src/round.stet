@@ -1,4 +1,5 @@
 // One level as it's being played.
+import random { Rng }
 import ./clips { Clip, arrange, letter_list }
 import ./cut { Cut, Move, obeys }
 import ./level { Level, meets_all }
@@ -50,6 +51,20 @@ pub fn Round.new(level: Level) -> Round {
   claim result.level == level and result.screened is none
 
   Round { level, cut: Cut.new(level.clips) }
+}
+
+// Returns an unplayed round of the same level, with its clips in an order drawn by chance.
+//
+// There are always plenty to draw from. Every level has a goal that the thing changed one way, and
+// any order that shows it change only the other way loses.
+pub fn Round.started_over(self, edit rng: Rng) -> Round {
+  var video = copy @level.clips
+  loop {
+    rng.shuffle(edit video)
+    if video != @level.clips and video != @cut.clips and not @level.is_won_by(video) {
+      return Round { level: @level, cut: Cut.new(video) }
+    }
+  }
 }
 
 pub fn Round.progress(self) -> Progress {

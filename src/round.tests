@@ -1,4 +1,5 @@
 import ./campaign
+import ./model
 
 fn first_round() -> Round { Round.new(campaign.levels()[0]) }
 
@@ -58,6 +59,26 @@ test "hints spell out a winning order, and then stop" {
 
   expect hints == ["D", "DB", "DBC", "DBCA", "DBCA"] and round.hints == 4
   expect round.level.is_won_by(round.hinted_clips())
+}
+
+test "starting over draws every order but letter order, the last cut and those that win" {
+  var round = first_round(), rng = random.new(0)
+  round.move(:send_to(each(0..4)))
+  drawn = List.filled_by(500, _ => clips.letters(round.started_over(edit rng).cut.clips))
+
+  // Ada blames the dog if the cake [B] comes before the crumbs [C], and the child [D] before it.
+  winning: List<Text> = ["BCDA", "BDAC", "BDCA", "DABC", "DBAC", "DBCA"]
+  barred = winning + ["ABCD", clips.letters(round.cut.clips)]
+  orders = clips.every_order(round.level.clips).map(order => clips.letters(order))
+  expect Set.of(drawn) == Set.of(orders).difference(Set.of(barred))
+}
+
+test "no level of the twelve is won as it's started over" (seed: Int) {
+  var rng = random.new(seed)
+  for level in campaign.levels() {
+    video = Round.new(level).started_over(edit rng).cut.clips
+    expect level.goals.any(goal => model.outcome(goal.viewer, video).belief != goal.belief)
+  }
 }
 
 test "a round resumes as it was, but with no clip held and nothing playing" {

@@ -40,7 +40,7 @@ fn save_of(app: App) -> Save {
   }
 }
 
-// The seed isn't saved, so that new levels differ from run to run.
+// The seed isn't saved, so that new levels and shuffles differ from run to run.
 pub fn decode(contents: [u8], seed: Int) -> App {
   if contents.is_empty() { fail Flaw.empty }
   saved = json.decode_saved<Save>(contents) catch _ { fail Flaw.not_a_save }

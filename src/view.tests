@@ -324,9 +324,9 @@ fn expect_viewer(screen: Str, level: Level, expected: Expected, goal: Goal) {
 }
 
 // Plays the level that's open, and reads the whole screen after each step.
-fn Player.follow_model(edit self, steps: [Step]) {
+fn Player.follow_model(edit self, steps: [Step], is_shuffled: Bool = false) {
   level = copy @app.round().level
-  var expected = Expected { cut: level.clips }
+  var expected = Expected { cut: if is_shuffled { @app.round().cut.clips } else { level.clips } }
   for step in steps {
     screen = @take_step(step, level, edit expected)
     expect fits(screen)
@@ -544,8 +544,29 @@ test "x and then y starts the picked level over, and no other" {
   expect player.press("x").contains("Start level 2 over? y/n")
   expect player.press("").contains("2 won")
   expect player.press("y").contains("1 won") and not player.press("").contains("y/n")
-  expect player.app.rounds[0] == first and player.app.round() == App.new(0).rounds[1].value
-  expect player.press("\r").contains(each("1 [A]", " 0 screenings", "No comment yet."))
+  expect player.app.rounds[0] == first
+  expect player.press("\r").contains(each("> 1 [", " 0 screenings", "No comment yet."))
+
+  // Only the order tells it from a new game's.
+  _ = player.press(keys_for("ABCD") + "a")
+  expect player.app.round() == App.new(0).rounds[1].value
+}
+
+test "starting over drops the clip that's held, and shows place 1 in a short terminal" {
+  var player = Player.new((80, min_rows))
+  _ = player.press("n".repeat(11) + "\r\rg ")
+  expect player.press("\x1b[6~").contains("Must believe")
+  _ = player.press("l")
+  expect player.press("xy\r").contains("> 1 [")
+}
+
+test "a level that's started over agrees with the model through a screening and a win" {
+  var player = Player.new()
+  _ = player.press("n".repeat(each(0..14)) + "ha3\r\rlxy\r")
+  player.follow_model(
+    [:enter, :enter, :ask_for_hint, :copy_answer, :enter, :enter],
+    is_shuffled: true,
+  )
 }
 
 test "any key but y only cancels a question" {
