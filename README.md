@@ -71,7 +71,7 @@ The compiler also checks that reactions and comments use no clock, chance or out
 ## What's checked as the game runs
 - No level starts out won. That's checked whenever one is made. A random one that fails is dealt again, a save that has one is refused, and one of the twelve would stop the game as it starts.
 - In a random level, no two goals are the same, and at least two name somebody. At most one order in 30 may win it. Levels are dealt until one passes. It's proved that the rules on goals can't be skipped. The count of winning orders, and that dealing ever finds a level, are only tested.
-- A random level from a save has to have six or seven different shots of one story, and three different regular viewers. It's proved to meet the rules on goals too. Its winning orders aren't counted again (see NOTES.md).
+- A random level from a save has to have six or seven different shots of one story, and three different regular viewers. It's proved to meet the rules on goals too. Its winning orders aren't counted again, since being too easy is no reason to refuse a save.
 
 ## What's only tested
 - **Keeping progress.** Generated games are saved and read back. The real `main` is run on a simulated machine through quits, signals, kills, power cuts, a failing disk, refused files and games that start together, with a check that the file stays whole and that a refused one isn't changed. test/progress.py runs the built game through a closed window and a kill, and times it with 1,000 random levels.

@@ -64,7 +64,7 @@ pub fn recipe_of(level: Level) -> Recipe {
 }
 
 // Returns none for a level that `draw` couldn't make, or that isn't a dispute. It doesn't ask
-// `is_hard`, which is too slow to run on every level of a save.
+// `is_hard`, which is how levels are dealt, and no reason to refuse a save.
 pub fn remake(recipe: Recipe) -> Level? {
   claim if result is some(level) {
     level.goals.all_distinct(goal => goal.belief)

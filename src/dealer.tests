@@ -1,3 +1,5 @@
+import ./round { Round }
+
 fn dealt(seed: Int) -> Level {
   var rng = random.new(seed)
   deal(edit rng)
@@ -38,6 +40,19 @@ test "every brief fits on a line of 80 columns, between the margins" {
 test "a dealt level is remade from its recipe" (seed: Int) {
   level = dealt(seed)
   expect remake(recipe_of(level)) == level
+}
+
+fn too_easy(edit rng: Rng) -> Level {
+  loop {
+    if draw(edit rng) is some(level) and is_a_dispute(level) and not is_hard(level) { return level }
+  }
+}
+
+test "a level that's too easy to be dealt is still remade, and can be started over" {
+  var rng = random.new(each(0..20))
+  level = too_easy(edit rng)
+  expect remake(recipe_of(level)) == level
+  expect not level.is_won_by(Round.new(level).started_over(edit rng).cut.clips)
 }
 
 test "a caption stands for one shot, and a name for one regular" {

@@ -67,6 +67,19 @@ test "new levels differ from run to run" {
   expect one.round().level != other.round().level
 }
 
+// The game wrote this before starting over shuffled the clips.
+const old_save: [u8] = embed "golden/before_shuffling.json"
+
+test "an old save loads as it was, and its levels can be started over" {
+  var game = decode(old_save, 0)
+  expect encode(game).bytes == old_save
+  game.choose_level(each(0..13))
+  game.ask(:start_over)
+  game.confirm()
+  expect game.round().cut.clips != game.round().level.clips
+  expect decode(encode(game).bytes, 0).rounds == game.rounds
+}
+
 test "a save that's cut short anywhere is refused" {
   whole = sample()
   expect decode([], 0) fails :empty
