@@ -22,11 +22,13 @@ It's best in a terminal of 80 by 24 or more, and a smaller one, down to 30 by 10
 | Enter | Screens your cut, and a second Enter skips to the comments |
 | h | Gives a hint |
 | n, p, l | Goes to the next level, the previous one, or the list, where r deals a random one |
-| x | In the list, starts the picked level over, if you answer y |
+| x | In the list, starts the picked level over and shuffles its clips, if you answer y |
 | d | In the list, deletes the picked level, if it's a random one and you answer y |
 | PgUp, PgDn | Scrolls a level that doesn't fit |
 | ? | Explains how viewers think |
 | q | Quits |
+
+A new level opens in letter order. Starting it over shuffles the clips, but never into letter order, the cut that you just had or an order that wins. Each clip keeps its letter, and the goals and hints stay the same.
 
 ## Where progress is kept
 In `$XDG_STATE_HOME/same-clips/save`, or `~/.local/state/same-clips/save` if that variable is unset or empty. `--save FILE` uses another file, and `--no-save` plays a new game and touches none. A missing file means a new game, and missing folders are made. An empty file beside the save, with `.lock` added to its name, keeps a second game out.

@@ -32,11 +32,11 @@ const keys: List<(Text, Text)> = [
   ("a-g, 1-7", "Pick a clip by its letter, and send it to a place: try c1."),
   ("Enter", "Screen your cut. The same order always gets the same reactions."),
   ("h", "Get a hint: one more clip from the start of a winning cut."),
+  ("n, p, l", "Next level (a new one after the last), previous one, or the list."),
   (
-    "n, p, l",
-    "Go to the next level, the previous one, or the list. After the last level, n makes up a new one.",
+    "x, d",
+    "In the list, x starts a level over, and d deletes a random one. Starting over shuffles the clips.",
   ),
-  ("x, d", "In the list, x starts a level over, and d deletes a random one."),
   ("PgUp PgDn", "Scroll, if the window is smaller than 80 by 24."),
 ]
 

@@ -149,6 +149,10 @@ test "the rules say how forgetting works" {
   expect screen_after("?").contains(each("only the last 3 clips", "their reason to leave"))
 }
 
+test "the rules say that starting over shuffles the clips" {
+  expect screen_after("?").contains("Starting over shuffles the clips.")
+}
+
 test "no keys break the game, at any size" (choices: List<u8>, columns: u8, rows: u8) {
   var player = Player.at_menu((columns, rows))
   _ = player.press("")
