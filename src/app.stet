@@ -45,6 +45,13 @@ pub type App {
     }
   }
 
+  // Nothing else in play changes a level's comments or its count of screenings.
+  claim every method except [screen, confirm] {
+    every index, round in old @rounds {
+      @rounds[index].screened == round.screened and @rounds[index].screenings == round.screenings
+    }
+  }
+
   // A question never passes to another level than the one that it named.
   claim every method { @question is none or @current == old @current }
 
@@ -71,7 +78,14 @@ pub fn App.round(self) -> read Round { @rounds[@current].value }
 
 pub fn App.move(edit self, move: Move) { @rounds[@current].edit_value(round => round.move(move)) }
 
-pub fn App.screen(edit self) { @rounds[@current].edit_value(round => round.screen()) }
+pub fn App.screen(edit self) {
+  // Every screening adds one to its level's count, short of the largest that the game can hold.
+  claim @rounds[@current].screenings
+    == min((old @rounds)[old @current].screenings + 1, Int.max_value())
+  claim @current == old @current
+
+  @rounds[@current].edit_value(round => round.screen())
+}
 
 pub fn App.play_next_clip(edit self) {
   @rounds[@current].edit_value(round => round.play_next_clip())

@@ -31,9 +31,11 @@ pub type Round {
 
   claim every method { @level == old @level }
 
-  // Only a screening brings new comments or wins the level, and then it stays won.
+  // Only a screening brings new comments, is counted or wins the level, and then it stays won.
   claim every method except [screen] {
-    @screened == old @screened and @has_been_won == old @has_been_won
+    @screened == old @screened
+      and @screenings == old @screenings
+      and @has_been_won == old @has_been_won
   }
 
 // What's saved of a round. Its orders are lists of the clips' letters.
@@ -126,6 +128,7 @@ pub fn Round.move(edit self, move: Move) {
 pub fn Round.screen(edit self) {
   claim @screened == @cut.clips and @cut.clips == old @cut.clips
   claim @has_been_won == (old @has_been_won or meets_all(@level.goals, @cut.clips))
+  claim @screenings == min(old @screenings + 1, Int.max_value())
 
   if @cut.is_holding { @cut.apply(:grab_or_drop) }
   @screened = @cut.clips

@@ -126,6 +126,14 @@ test "counts and wins that no play could lead to can't be resumed" {
   expect resume_first(impossible) is none
 }
 
+test "a screening adds one to the count, even of the same cut, up to the largest" {
+  largest = Int.max_value()
+  (before, after) = each((1, 2), (largest - 1, largest), (largest, largest))
+  var round = resume_first(Progress { ..won(), screenings: before }) else panic("refused")
+  round.screen()
+  expect round.screenings == after
+}
+
 test "a round with the largest count can still be screened and resumed" {
   var round = resume_first(Progress { ..won(), screenings: Int.max_value() }) else panic("refused")
   round.screen()

@@ -208,6 +208,7 @@ data Expected {
   played: Int? = none,
   is_won: Bool = false,
   hints: Int = 0,
+  screenings: Int = 0,
 }
 
 type Step =
@@ -234,6 +235,7 @@ fn Player.take_step(edit self, step: Step, level: Level, edit expected: Expected
     :enter => {
       if played is none {
         (expected.screened, expected.played) = (expected.cut, 1)
+        expected.screenings += 1
         if level.goals.all(goal => is_met(goal, expected.cut)) { expected.is_won = true }
       }
 
@@ -342,6 +344,7 @@ fn Player.follow_model(edit self, steps: [Step], is_shuffled: Bool = false) {
     all_agree = level.goals.all(goal => is_met(goal, expected.cut))
     expect screen.contains("That's a wrap") == (has_ended and is_current and all_agree)
     expect screen.contains("✓ won") == (has_ended and expected.is_won)
+    expect screen.lines()[0].contains(" {expected.screenings} screening")
     if expected.screened is some(video) {
       expect screen.contains("your last screening, {letters(video)}") == not is_current
     }
