@@ -78,3 +78,24 @@ key_time = statistics.median(game.press("k", END_OF_FRAME) for _ in range(100))
 game.close_window()
 print(f"1,000 random levels: {start_time:.3f} s to start, and {key_time:.4f} s for a key")
 assert start_time < 1 and key_time < 0.05
+
+
+def shuffle_last_level():
+    """Starts the last level over three times, from that same save, and returns the cuts."""
+    with open(path, "w") as file:
+        json.dump(save, file)
+    game, cuts = start(), []
+    for _ in range(3):
+        game.press("x", "over? y/n")
+        assert game.press("y", "random level") < 0.5
+        time.sleep(1)
+        with open(path) as file:
+            cuts.append(json.load(file)["random"][-1]["progress"]["cut"])
+    game.close_window()
+    return cuts
+
+
+# Shuffles differ from run to run, and are saved within a second even with that many levels.
+cuts = shuffle_last_level()
+assert cuts[0] != cuts[1] != cuts[2] and all(cut != sorted(cut) for cut in cuts)
+assert shuffle_last_level() != cuts
