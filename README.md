@@ -51,9 +51,11 @@ The claims take each habit's meaning from src/habits.stet, which restates the ru
 - A level has four to seven clips, with different letters from A to G, and one to three viewers.
 - It has an order of its clips that meets all of its goals.
 - Screening a cut wins it if every viewer then believes their goal. Nothing else in play does.
+- Every screening adds one to its level's count, short of the largest count that the game can hold. Nothing else in play changes the count or the comments.
 - Moving clips never loses or doubles one. Picking a letter picks that clip, and sending it to a place puts it there, with the others in the order that they had.
 - Playing one level leaves the others as they were, and leaving a level keeps its cut.
 - Only a yes to a question takes away a win, a hint, a comment or a level. It starts over or deletes the level that was picked when the question was asked, and leaves the others as they were. There are always at least twelve levels. That only `y` counts as yes is tested.
+- Starting over leaves the level's title, brief, lettered clips, viewers, goals and the order that its hints spell as they were. Its win, comments, hints and screenings are gone, and the clip in place 1 is picked.
 
 **Saves:**
 - Given the same level, what's saved of a player's progress is always accepted, and brings back their cut, picked clip, last screening, hints, count of screenings and win. Making a random level again from a save, and the trip through the file, are only tested.
@@ -72,11 +74,12 @@ The compiler also checks that reactions and comments use no clock, chance or out
 
 ## What's checked as the game runs
 - No level starts out won. That's checked whenever one is made. A random one that fails is dealt again, a save that has one is refused, and one of the twelve would stop the game as it starts.
+- Starting over never gives letter order, the cut from just before or an order that wins. The clips are shuffled until an order passes, and it's proved that this check can't be skipped. That shuffling ever finds one, and that the orders vary, are only tested.
 - In a random level, no two goals are the same, and at least two name somebody. At most one order in 30 may win it. Levels are dealt until one passes. It's proved that the rules on goals can't be skipped. The count of winning orders, and that dealing ever finds a level, are only tested.
 - A random level from a save has to have six or seven different shots of one story, and three different regular viewers. It's proved to meet the rules on goals too. Its winning orders aren't counted again, since being too easy is no reason to refuse a save.
 
 ## What's only tested
-- **Keeping progress.** Generated games are saved and read back. The real `main` is run on a simulated machine through quits, signals, kills, power cuts, a failing disk, refused files and games that start together, with a check that the file stays whole and that a refused one isn't changed. test/progress.py runs the built game through a closed window and a kill, and times it with 1,000 random levels.
+- **Keeping progress.** Generated games are saved and read back. The real `main` is run on a simulated machine through quits, signals, kills, power cuts, a failing disk, refused files and games that start together, with a check that the file stays whole and that a refused one isn't changed. test/progress.py runs the built game through a closed window and a kill, and times it with 1,000 random levels. A save from before starting over shuffled the clips is loaded too.
 - **Words.** That a habit's description matches what it does, and the wording of beliefs and comments, are tested by examples. So is spelling out an order. Nothing compares the rules page's words with src/habits.stet, so change the two together.
 - **Layout and keys.** That each key makes the right move, that the proved text lands in the right row, the tags, the hints and the thoughts during playback are tested by pressing generated keys and comparing the screen with a plain model, src/model.tests. The tests also win each of the twelve levels from the keyboard. No test looks at colors.
 - **Fitting in 80 by 24.** Every shot, brief and regular viewer is tried, and every shape of comment that a random level can get. That the list of shapes is complete is tested on generated videos.
