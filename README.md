@@ -38,7 +38,7 @@ The game refuses to start, with one line and the exit code 1, if the file can't 
 The game saves as you play. If a save fails, play goes on, and the top line says "not saved" until one works.
 
 ## What's proved
-The claims take each habit's meaning from src/habits.stet, which restates the rules page and calls none of the game's code. The game's own code has no index or conversion that can fail. It can still panic in six places that are written for a programmer's mistake, and the proofs don't rule those out, or a panic inside a library.
+The claims take each habit's meaning from src/habits.stet, which restates the rules page and calls none of the game's code. No index or conversion in the game's own code can fail. The proofs don't rule out a panic inside a library, or in the six places where the game checks for a programmer's mistake.
 
 **Viewers,** for any video and any mix of habits:
 - A viewer sees, leaves, forgets, finds the change and picks a face just as their habits say.
@@ -54,20 +54,23 @@ The claims take each habit's meaning from src/habits.stet, which restates the ru
 - Every screening adds one to its level's count, short of the largest count that the game can hold. Nothing else in play changes the count or the comments.
 - Moving clips never loses or doubles one. Picking a letter picks that clip, and sending it to a place puts it there, with the others in the order that they had.
 - Playing one level leaves the others as they were, and leaving a level keeps its cut.
-- Only a yes to a question takes away a win, a hint, a comment or a level. It starts over or deletes the level that was picked when the question was asked, and leaves the others as they were. There are always at least twelve levels. That only `y` counts as yes is tested.
+- Within a running game, only a yes to a question takes away a win, a hint or a level, or clears the comments. It starts over or deletes just the level that was picked when the question was asked. That only `y` counts as yes is tested.
+- There are always at least twelve levels.
 - Starting over leaves the level's title, brief, lettered clips, viewers, goals and the order that its hints spell as they were. Its win, comments, hints and screenings are gone, and the clip in place 1 is picked.
 
 **Saves:**
-- Given the same level, what's saved of a player's progress is always accepted, and brings back their cut, picked clip, last screening, hints, count of screenings and win. Making a random level again from a save, and the trip through the file, are only tested.
+- One level's progress, once packed for saving, always unpacks to the same cut, picked clip, last screening, hints, count of screenings and win.
 - A save that's accepted opens on the list, at the level that it names, with each level's own progress. No clip is held, and nothing is playing.
-- Whatever a file holds, each cut has every clip once, and a level's win agrees with its last screening and its count of screenings.
-- At the start, the save is only written once its lock has been taken, and only with bytes that the game has accepted. Later it's only written with all the bytes of a newly made save.
+- Whatever a file holds, each cut has every clip once. A level is won if its last screening wins, and otherwise only if the save counts an earlier screening that could have.
+- The game only ever writes a complete save, and at the start it takes the lock first.
 
-**The screen,** as far as the pieces of text that are built for each clip's row and for each viewer:
+That your progress really gets into the file and comes back, with the same random levels, is only tested. Nothing is proved about what a save writes over, or about the lock after the start. If the save is replaced during play, or a second game gets in because the lock file was removed, the running game can write over that progress without warning (see REVIEWS.md).
+
+**The screen.** These rules are proved of the text before it's laid out. Where it lands, and the tags, habits and goals that are shown with it, are only tested.
 - Each clip has its own letter and caption, in the order of the cut.
 - The marks ●, ○ and × show what each viewer saw, forgot and left at, and only appear beside the order that was screened.
 - Once a screening has ended, a viewer has a ✓ if it led them to their goal, and a ✗ if it didn't. The game decides to show the winning banner exactly when the cut that's shown has a ✓ from everybody.
-- A comment's letters are those of its reasons' clips. There's at least one, and none is on a clip that its writer didn't see.
+- A comment shows the letters of just the clips that are its reason. There's at least one, and its writer saw them all.
 - While you recut, the ✓, the ✗ and the comments are still those of the last screening, and their heading names that order.
 
 The compiler also checks that reactions and comments use no clock, chance or outside state, so the same order always gets the same ones.
