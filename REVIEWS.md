@@ -26,3 +26,40 @@ One bug, in saving. I found none in the puzzle itself.
 - **Keys.** Keys in bursts, a question asked or answered twice, clicks and the wheel during a question, pasting, the rules page during a screening, and terminals from 1 by 1 to 500 by 200.
 - **Saves.** Restarts, four signals, a terminal that isn't being read, no terminal, and a write that fails and then works. Saves that are cut short, doubled, deeply nested or edited to break a rule, or have the largest count. Odd file names and settings, and a second game by way of a link. With 10,000 random levels, it starts in 0.2 s.
 - **Not tried:** a file or folder that the player has no permission for.
+
+## 2027-01-07, a second review, at e28d8fd
+Two more bugs, both in saving, of which the second is small. I found none in the puzzle. The code hasn't changed since the review above, so its bug is still open.
+
+### Bug: once the save is moved and linked back during play, a second game gets in, and its progress is wiped
+**Input.** Start with no save, and use two terminals.
+1. Start game A, and leave it on the list.
+2. In `~/.local/state/same-clips`, run `mv save ~/kept && ln -s ~/kept save`, as you might to keep the save in a folder that's backed up.
+3. Start game B. Press Enter, `a4`, Enter, Enter, `l`, `r`, `l`. The list says "1 won" and has 13 levels. Press `q`.
+4. In A, press `q`. Then start the game again.
+
+**The right answer.** B is refused with "another game is using it", as it is if step 2 is left out or comes first. README.md says that a file in use is refused, and NOTES.md that a link "shares a lock with the file that it leads to". Failing that, B's win and level are kept, by rule 12.
+
+**What it did.** B started and saved. A printed nothing and exited with 0, and the list says "0 won" and has 12 levels. Unlike in the bug above, `save.lock` is never touched, so test a fix for that one against this too.
+
+### Bug: a save folder that can't be written is refused with two lines
+**Input.** Start the game, and press `q`. Run `chmod 555 ~/.local/state/same-clips`, and start it again. Root has to drop CAP_DAC_OVERRIDE to see this, as I did.
+
+**The right answer.** One line, with the file, the reason and `--no-save`. README.md says that the game refuses to start "with one line".
+
+**What it did.** It exited with 1, but printed this before the right line:
+
+    A save was denied, because the file's folder isn't writable. The new contents have to be written there before they replace the old. (said once an hour)
+
+That line also appears when nothing was lost. Open a level, run `chmod 555` on the folder, and press `h`. Run `chmod 755`, and press `h`, `q`. Both hints are saved and the exit code is 0, but all that the player is told on leaving is that a save was denied.
+
+### For the owner to decide
+- **On a slow disk, a kill loses more than the last second, and nothing says "not saved".** With each sync delayed by a second, press Enter, `a4`, Enter, Enter, wait two seconds, and send SIGKILL. The save has the cut, but not the screening or the win. `q`, Ctrl-C, SIGTERM and SIGHUP kept the win even at three seconds a sync.
+- **A relative `XDG_STATE_HOME` is followed.** With `XDG_STATE_HOME=rel`, the save goes under the folder that the game starts in, so progress would seem lost from any other. The XDG convention is to ignore such a value.
+- **At 30 columns, a caption can break in the middle of a word.** In level 8, clip F reads "The lif" and then "eguard".
+
+### What else I tried, all in the built game
+- **Permissions,** which the review above left out. A save, folder or lock that can't be read or written at the start, and a save or folder that becomes so during play and is then mended. A private save stays private.
+- **Files.** A limit on file size, failing syncs, hard links, chains and loops of links, linked folders, a lock that's a pipe or a folder, and names that are very long or aren't UTF-8. Of six games started together, just one got in, ten times out of ten.
+- **Restarts.** After each of 25 runs of 400 random moves, with deleting and starting over, every level's screen came back the same, 4,578 screens in all. After each of 100 kills during play, the save loaded.
+- **Dealing.** With `n` held down, the game and its saves keep up. The slowest of 400 deals took 19 ms, and SIGTERM during a burst of 2,000 lost none.
+- **The screen.** The twelve briefs against their goals, and level 11's marks and thoughts at each clip of a screening. Resizing through 60 small sizes, with moves and hints scrolled into view at each. Tab, Alt, capitals and stray bytes in a level, and twelve keys that aren't `y` at a question.
