@@ -9,32 +9,32 @@ import server/scenarios {
 import ./main
 import ./save
 
-const usual_file = "/home/pat/.local/state/same-clips/save"
+pub const usual_file = "/home/pat/.local/state/same-clips/save"
 
-fn at_home(settings: [Str] = ["HOME=/home/pat"], scene: fn()) {
+pub fn at_home(settings: [Str] = ["HOME=/home/pat"], scene: fn()) {
   scenarios.run(main.main, autostart: false, settings: settings, scene)
 }
 
-fn screen(game: HostProcess) -> Text {
+pub fn screen(game: HostProcess) -> Text {
   var pane = tui.Pane.new(80, 24, 0)
   _ = pane.push(game.terminal_output().bytes)
   pane.frame(0).text()
 }
 
-fn start(arguments: Str = "") -> HostProcess {
+pub fn start(arguments: Str = "") -> HostProcess {
   game = start_command(arguments, has_terminal: true)
   expect becomes_true(1s, () => screen(game).contains("Levels"))
   game
 }
 
 // Types the keys, and returns the screen a moment later.
-fn press(game: HostProcess, keys: Str) -> Text {
+pub fn press(game: HostProcess, keys: Str) -> Text {
   game.type_text(keys)
   wait(100ms)
   screen(game)
 }
 
-fn quit(game: HostProcess, keys: Str = "") {
+pub fn quit(game: HostProcess, keys: Str = "") {
   game.type_text("{keys}q")
   expect game.wait_for_exit(1s) == 0
 }
@@ -350,7 +350,7 @@ test "a kill loses nothing that's a second old" with scenarios {
   })
 }
 
-fn top_line(game: HostProcess) -> Text { screen(game).lines()[0] }
+pub fn top_line(game: HostProcess) -> Text { screen(game).lines()[0] }
 
 test "a failed save is shown until one works" with scenarios {
   at_home(() => {
