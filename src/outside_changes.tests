@@ -1,13 +1,18 @@
 // These tests change the save behind the back of a running game, on a simulated machine.
+import file_changes
 import file_details
 import io
-import server/scenarios { HostProcess, main_host, read_file, remove_file, wait, write_file }
+import server/scenarios { HostProcess, main_host, read_file, set_disk_fault, wait, write_file }
 import ./progress { at_home, press, quit, screen, start, top_line, usual_file }
+import ./save
 
-const usual_path: Path = "/home/pat/.local/state/same-clips/save"
+const usual_folder: Path = "/home/pat/.local/state/same-clips"
+const usual_path: Path = "{usual_folder}/save"
 const changed = "something else has changed it"
 
 fn move_file(from: Path, to: Path) { main_host().run_function(() => io.rename(from, to)) }
+
+fn remove(path: Path) { main_host().run_function(() => io.remove_tree(path)) }
 
 fn link(target: Path, at: Path) {
   main_host().run_function(() => file_details.make_symlink(target, at))
@@ -60,7 +65,7 @@ test "a game that has lost its lock leaves a newer game's progress alone" with s
   (key, code) = each(("q", 1), ("\x03", 130))
   at_home(() => {
     older = start()
-    main_host().run_function(() => io.remove_tree(removed))
+    remove(removed)
     newer = play_another_game()
     quit_unsaved(older, changed, key, code)
     expect read_save() == newer
@@ -82,7 +87,7 @@ test "so does a game whose save was moved and linked back" with scenarios {
 test "a restored backup is left alone, and so is a file that's no save" with scenarios {
   at_home(() => {
     backup = play_another_game()
-    remove_file(usual_file)
+    remove(usual_path)
     game = start()
     contents: Text = each(backup, "my notes", "")
     if each(false, true) { replace_save(contents) } else { write_file(usual_file, contents) }
@@ -124,5 +129,159 @@ test "a copy of the save, or a link to it, is no change" with scenarios {
     expect main_host().run_function(() => file_details.link_target(usual_path))
       == "/home/pat/kept".bytes
     expect_at_the_next_start("3 hints, 0 screenings")
+  })
+}
+
+type Step =
+  | play
+  | play_another_game
+  | put(Contents, How)
+  | remove_save
+  | remove_lock
+  | remove_folder
+
+// `earlier` counts back through the saves that this game has written, and 0 is its latest.
+type Contents = notes | earlier(Age)
+type Age = Int where 0 <= it <= 2
+type How = in_place | by_moving | by_linking
+type Steps = List<Step> where it.size <= 12
+
+// What a player can tell of a running game. `written` has each save that it has been seen to make.
+type Watched { game: HostProcess, written: List<Text>, screenings: Int = 0, links: Int = 0 }
+
+fn Watched.new() -> Watched {
+  game = start()
+  _ = press(game, "\r")
+  Watched { game, written: [read_save() else panic("there's no save")] }
+}
+
+fn Watched.put(edit self, contents: Contents, how: How) {
+  text: Text = match contents {
+    :notes => "my notes"
+    :earlier(age) => @written[max(@written.size - 1 - age, 0)]
+  }
+
+  main_host().run_function(() => io.make_folders(usual_folder))
+  match how {
+    :in_place => main_host().run_function(() => file_changes.create(usual_path).add(text))
+    :by_moving => replace_save(text)
+    :by_linking => {
+      @links += 1
+      write_file("/home/pat/kept{@links}", text)
+      link("/home/pat/kept{@links}", "/home/pat/link")
+      move_file("/home/pat/link", usual_path)
+    }
+  }
+}
+
+fn Watched.may_save(self) -> Bool { read_save() is none or read_save() == @written.last() }
+
+fn Watched.expect_saved(edit self) {
+  contents = read_save() else panic("there's no save")
+  saved = save.decode(contents.bytes, 0)
+  expect saved.rounds.size == 12 and saved.rounds[0].screenings == @screenings
+  @written.push(contents)
+}
+
+fn Watched.play(edit self) {
+  (before, may_save) = (read_save(), @may_save())
+  _ = press(@game, "\r\r")
+  @screenings += 1
+  wait(900ms)
+  expect top_line(@game).contains("not saved") == not may_save
+  if may_save { @expect_saved() } else { expect read_save() == before }
+}
+
+fn Watched.quit(edit self) {
+  before = read_save()
+  if @may_save() {
+    quit(@game)
+    expect @game.stderr() == ""
+    @expect_saved()
+  } else {
+    quit_unsaved(@game, changed)
+    expect read_save() == before
+  }
+}
+
+fn remove_locks() {
+  remove("{usual_path}.lock")
+  remove("/home/pat/kept.lock")
+}
+
+test "a game saves exactly when its file is missing, or as the game left it" (
+  starts_by_link: Bool,
+  steps: Steps,
+) with scenarios {
+  at_home(() => {
+    if starts_by_link {
+      quit(start())
+      move_save_and_link_it_back()
+    }
+
+    var watched = Watched.new()
+    for step in steps {
+      match step {
+        :play => watched.play()
+        :put(contents, how) => watched.put(contents, how)
+        :remove_save => remove(usual_path)
+        :remove_lock => remove_locks()
+        :remove_folder => remove(usual_folder)
+        :play_another_game => if read_save() != "my notes" {
+          remove_locks()
+          _ = play_another_game()
+        }
+      }
+    }
+
+    watched.quit()
+  })
+}
+
+test "a file that arrives while a save waits for the disk is left alone" with scenarios {
+  at_home(() => {
+    game = start()
+    if each(false, true) { remove(usual_path) }
+    set_disk_fault(:slow(1s))
+    game.type_text("\rh")
+    wait(500ms)
+    write_file(usual_file, "my notes")
+    wait(5s)
+    expect top_line(game).contains("not saved")
+    quit_unsaved(game, changed)
+    expect read_save() == "my notes"
+  })
+}
+
+test "what the game's own failed saves left is no change" with scenarios {
+  at_home(() => {
+    game = start()
+    _ = press(game, "\r")
+    for _ in 0..2 {
+      // A save syncs its contents, takes the file's place, and then syncs the folder.
+      set_disk_fault(:error_after(each(0, 1)))
+      expect press(game, "h").contains("not saved")
+      wait(1s)
+    }
+
+    set_disk_fault(:ok)
+    quit(game, "h")
+    expect game.stderr() == ""
+    expect_at_the_next_start("3 hints, 0 screenings")
+  })
+}
+
+test "nor is what a save left when a signal cut it short" with scenarios {
+  at_home(() => {
+    game = start()
+    set_disk_fault(:slow(500ms))
+    game.type_text("\rh")
+    wait(100ms)
+    game.type_text("h")
+    wait(each(100ms, 600ms))
+    game.signal(:term)
+    expect game.wait_for_exit(5s) is not none and game.stderr() == ""
+    set_disk_fault(:ok)
+    expect_at_the_next_start("2 hints, 0 screenings")
   })
 }
