@@ -18,6 +18,7 @@
 12. Only a `y` to "Start level 3 over?" or "Delete level 14?" takes away a win, a hint or a level, and only from the level that it named.
 13. Starting over changes only the level that was named, and leaves its clips, letters, viewers and goals as they were.
 14. Every screening adds one to its level's count, short of the largest count that the game can hold.
+15. A game never writes over contents that it didn't read at its start or write itself, unless they arrive at the very instant of a save.
 
 ## Other rules
 - The rules page (`?`, in src/rules.stet) says how viewers think, and has to match what they do and src/habits.stet.
@@ -38,10 +39,13 @@
 - The game opens on the list, at the level that the player was last on. Each level has the same clip picked as before, but none is held, and a screening that was playing has ended and counts.
 - Quitting, Ctrl-C, SIGTERM or closing the window loses nothing, and being killed loses at most the last second.
 - With 1,000 random levels, the game starts within a second, keys feel immediate, and the list's columns line up.
-- After a failed save, the game tries again at each change and on quitting. If that last try fails, it says why once the terminal is back. Then `q` exits with 1, while Ctrl-C and signals end it as they always do.
+- If the save on quitting fails, the game says why once the terminal is back. Then `q` exits with 1, even with nothing played, while Ctrl-C and signals end it as they always do.
 - Any key but `y` only cancels a question, though Ctrl-C still stops the game. Picking another level with the mouse cancels it too.
 - After a level is deleted, the pick goes to the one that takes its place, or else the last. On the first twelve, `d` does nothing.
 - The questions and "not saved" can be read down to 30 by 10.
 - A new game's save is written as the game starts. A link is followed, so it shares a lock with the file that it leads to. The `.lock` file stays after the game ends, and means nothing by itself.
-- If the save or its folder is removed during play, the next save makes it again, unless another game has taken that file meanwhile. Then this one says "not saved".
+- If the save or its folder is removed during play, the next save makes it again, unless another game has taken that file meanwhile. Then this one says "not saved", and the reason is "another game is using it" for as long as that game has the lock.
+- Each save goes where the save's name leads at that moment, even if a link has been made, changed or removed during play. The lock stays beside the file that it led to at the start.
+- An earlier save of the same game counts as a change, and so does a folder. So does a file from elsewhere that happens to hold what the game was about to write. What the game's own failed save left doesn't.
+- A file that can't be read during play isn't written over, and the reason is "it can't be read".
 - A save from a later version, with fields that this one doesn't know, is refused.

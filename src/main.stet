@@ -4,6 +4,7 @@
 must only panic explicitly
 
 import cli
+import file_changes { Snapshot }
 import io
 import screen_io { ScreenIo }
 import tasks
@@ -13,6 +14,10 @@ import ./app { App }
 import ./autosave { Autosave, Outbox }
 import ./save_file { SaveFile }
 import ./view
+
+// No file is replaced or removed except by `SaveFile.write`, whose claims say when it may be.
+claim never uses files except [files.read, io.make_folders, io.lock, Snapshot.replace_if_unchanged]
+claim never uses Snapshot.replace_if_unchanged except [SaveFile.write]
 
 // A puzzle about reordering video clips, so that each viewer believes what you want.
 data Options {
@@ -63,7 +68,7 @@ fn run_view(take game: App) -> (ui.Ending, App) {
 // Returns whether it worked. What's logged is shown once the terminal is back.
 fn save_last(edit file: SaveFile, app: App) -> Bool {
   as_cleanup(() => file.keep(app)) catch e {
-    Log.line("same-clips: your progress wasn't saved in {file.path.display()}: {e.reason}")
+    Log.line("same-clips: your progress wasn't saved in {file.name()}: {e.reason}")
     return false
   }
 

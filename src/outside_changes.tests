@@ -2,6 +2,7 @@
 import file_changes
 import file_details
 import io
+import system
 import server/scenarios { HostProcess, main_host, read_file, set_disk_fault, wait, write_file }
 import ./progress { at_home, press, quit, screen, start, top_line, usual_file }
 import ./save
@@ -10,9 +11,15 @@ const usual_folder: Path = "/home/pat/.local/state/same-clips"
 const usual_path: Path = "{usual_folder}/save"
 const changed = "something else has changed it"
 
+type Mode = Int where 0 <= it <= 0o777
+
 fn move_file(from: Path, to: Path) { main_host().run_function(() => io.rename(from, to)) }
 
 fn remove(path: Path) { main_host().run_function(() => io.remove_tree(path)) }
+
+fn set_mode(path: Path, mode: Mode) {
+  main_host().run_function(() => file_details.chmod(path, mode))
+}
 
 fn link(target: Path, at: Path) {
   main_host().run_function(() => file_details.make_symlink(target, at))
@@ -29,6 +36,12 @@ fn move_save_and_link_it_back() {
   link("/home/pat/kept", usual_path)
 }
 
+fn is_linked_back() -> Bool {
+  main_host().run_function(() => {
+    file_details.resolve_link(usual_path).display() == "/home/pat/kept"
+  })
+}
+
 // Unlike `read_file`, this follows a link.
 fn read_save() -> Text? {
   main_host()
@@ -41,10 +54,16 @@ fn play_another_game(arguments: Str = "") -> Text {
   read_save() else panic("there's no save")
 }
 
-fn quit_unsaved(game: HostProcess, reason: Str, key: Str = "q", code: Int = 1) {
+fn quit_unsaved(
+  game: HostProcess,
+  reason: Str,
+  key: Str = "q",
+  code: Int = 1,
+  file: Str = usual_file,
+) {
   game.type_text(key)
   expect game.wait_for_exit(1m) == code
-  expect game.stderr() == "same-clips: your progress wasn't saved in {usual_file}: {reason}\n"
+  expect game.stderr() == "same-clips: your progress wasn't saved in {file}: {reason}\n"
 }
 
 fn expect_the_other_games_progress() {
@@ -126,8 +145,7 @@ test "a copy of the save, or a link to it, is no change" with scenarios {
     _ = press(game, "h")
     quit(game)
     expect not game.terminal_output().contains("not saved") and game.stderr() == ""
-    expect main_host().run_function(() => file_details.link_target(usual_path))
-      == "/home/pat/kept".bytes
+    expect is_linked_back()
     expect_at_the_next_start("3 hints, 0 screenings")
   })
 }
@@ -168,7 +186,7 @@ fn Watched.put(edit self, contents: Contents, how: How) {
     :by_linking => {
       @links += 1
       write_file("/home/pat/kept{@links}", text)
-      link("/home/pat/kept{@links}", "/home/pat/link")
+      link(system.any_path("/home/pat/kept{@links}"), "/home/pat/link")
       move_file("/home/pat/link", usual_path)
     }
   }
@@ -199,7 +217,7 @@ fn Watched.quit(edit self) {
     expect @game.stderr() == ""
     @expect_saved()
   } else {
-    quit_unsaved(@game, changed)
+    quit_unsaved(@game, changed, file: if is_linked_back() { "/home/pat/kept" } else { usual_file })
     expect read_save() == before
   }
 }
@@ -209,10 +227,7 @@ fn remove_locks() {
   remove("/home/pat/kept.lock")
 }
 
-test "a game saves exactly when its file is missing, or as the game left it" (
-  starts_by_link: Bool,
-  steps: Steps,
-) with scenarios {
+fn watch(starts_by_link: Bool, steps: [Step]) {
   at_home(() => {
     if starts_by_link {
       quit(start())
@@ -236,6 +251,18 @@ test "a game saves exactly when its file is missing, or as the game left it" (
 
     watched.quit()
   })
+}
+
+test "a game saves exactly when its file is missing, or as the game left it" (
+  starts_by_link: Bool,
+  steps: Steps,
+) with scenarios {
+  watch(starts_by_link, steps)
+}
+
+test "that holds for every way of replacing a save or its link" with scenarios {
+  contents: Contents = each(:notes, :earlier(0), :earlier(1))
+  watch(each(false, true), [:play, :put(contents, each(How.all)), :play, :remove_folder, :play])
 }
 
 test "a file that arrives while a save waits for the disk is left alone" with scenarios {
@@ -283,5 +310,49 @@ test "nor is what a save left when a signal cut it short" with scenarios {
     expect game.wait_for_exit(5s) is not none and game.stderr() == ""
     set_disk_fault(:ok)
     expect_at_the_next_start("2 hints, 0 screenings")
+  })
+}
+
+test "a folder in the save's place is a change, and an unreadable file is left too" with scenarios {
+  at_home(() => {
+    game = start()
+    _ = press(game, "\r")
+    before = read_save()
+    if each(false, true) {
+      remove(usual_path)
+      main_host().run_function(() => io.make_folders(usual_path))
+      quit_unsaved(game, changed, "hq")
+    } else {
+      set_mode(usual_path, 0o200)
+      quit_unsaved(game, "it can't be read (access is denied)", "hq")
+      set_mode(usual_path, 0o600)
+      expect read_save() == before
+    }
+  })
+}
+
+test "a failed save names the file that a link leads to" with scenarios {
+  at_home(() => {
+    quit(start())
+    move_save_and_link_it_back()
+    game = start()
+    write_file("/home/pat/kept", "my notes")
+    quit_unsaved(game, changed, file: "/home/pat/kept")
+  })
+}
+
+test "of two games that save to one file together, just one succeeds" with scenarios {
+  at_home(() => {
+    first = start()
+    move_save_and_link_it_back()
+    second = start()
+    codes = simulate(only: [], () => {
+      first.type_text("\rhq")
+      second.type_text("\r\r\rq")
+      (first.wait_for_exit(1m), second.wait_for_exit(1m))
+    })
+
+    expect codes == (0, 1) or codes == (1, 0)
+    expect_at_the_next_start(if codes.0 == 0 { "1 hint, 0 screenings" } else { "  1 screening" })
   })
 }

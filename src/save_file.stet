@@ -1,12 +1,22 @@
 // The file that holds the player's progress, and the lock that keeps other games out of it.
+import file_changes { Snapshot }
 import file_details
 import io
 import settings
+import system
 import ./app { App }
 import ./save
 
-// A save puts a new file at `path`, so the lock is on another file beside it.
-pub type SaveFile { pub readonly path: Path, lock: io.Lock, pub readonly has_failed: Bool = false }
+// A save puts a new file at `path`, so the lock is on another file beside it. The lock only keeps
+// out other games, and only while it's there, so each save also looks at what it would replace.
+pub type SaveFile {
+  named: Path,
+  path: Path,  // where `named` led at the start
+  lock: io.Lock,
+  known: List<u8>,                // what this game last read or wrote there
+  unconfirmed: List<u8>? = none,  // what a failed save may have left there since
+  pub readonly has_failed: Bool = false,
+}
 
 // Why a file can't be used.
 pub data Trouble { reason: LogLine }
@@ -20,7 +30,7 @@ pub fn usual_path() -> Path? {
 // Takes the file for this game, and returns the game that it holds, or a new one if it's missing.
 pub fn open(named: Path, seed: Int) -> (SaveFile, App) {
   // Nothing is written without the lock, or unless it has been accepted as a save.
-  claim before io.save(target, written, _) {
+  claim before Snapshot.replace_if_unchanged(_, target, written) {
     take_lock(target) returned _ and decode(written, _) returned _
   }
 
@@ -28,32 +38,85 @@ pub fn open(named: Path, seed: Int) -> (SaveFile, App) {
   if read(named) is some(found) { _ = decode(found, seed) }
 
   // A link and the file that it leads to have to share a lock.
-  path = file_details.resolve_link(named) catch e { fail unwritable(e) }
+  path = follow(named)
   lock = take_lock(path)
   contents = read(path) else save.encode(App.new(seed)).into_bytes()
   game = decode(contents, seed)
 
   // Only a save shows that saves work here. It writes the same bytes, in case it fails halfway.
-  io.save(path, contents) catch e { fail unwritable(e) }
-  (SaveFile { path, lock }, game)
+  var file = SaveFile { named, path, lock, known: contents }
+  file.write(path, contents)
+  (file, game)
 }
 
-// Saves the game, unless the file already holds it.
+// Names the file that a link led to at the start, unless it has stopped leading there.
+pub fn SaveFile.name(self) -> Text {
+  if (io.is_same_file(@named, @path) catch _ { false }) {
+    @path.display()
+  } else {
+    @named.display()
+  }
+}
+
+// Saves the game, unless it's saved already.
 pub fn SaveFile.keep(edit self, game: App) {
-  claim before io.save(_, written, _) { last save.encode returned whole and written == whole.bytes }
+  claim before Snapshot.replace_if_unchanged(_, _, written) {
+    last save.encode returned whole and written == whole.bytes
+  }
+
   claim fails == @has_failed
 
   contents = save.encode(game)
-  if not @has_failed and @holds(contents) { return }
+  if not @has_failed and @known == contents.bytes and @is_intact() { return }
 
   @has_failed = true
   if not @is_locked() { @lock = take_lock(@path) }
-  io.save(@path, contents) catch e { fail unwritable(e) }
+
+  // The next start goes by the name, so the save goes wherever that leads by now.
+  @write(follow(@named), contents)
   @has_failed = false
 }
 
-fn SaveFile.holds(self, contents: [u8]) -> Bool {
-  (read(@path) catch _ { none }) is some(found) and found == contents
+fn SaveFile.is_intact(self) -> Bool {
+  (read_at_most(@named, @known.size) catch _ { none }) == @known
+}
+
+spec fn SaveFile.is_own(self, bytes: List<u8>?) -> Bool { bytes == @known or bytes == @unconfirmed }
+
+// Writes the file, if it's missing or holds what this game left there.
+fn SaveFile.write(edit self, target: Path, contents: [u8]) {
+  claim before Snapshot.replace_if_unchanged(expected, _, _) {
+    expected.bytes is none or (old self).is_own(expected.bytes)
+  }
+
+  // Nothing comes to count as this game's own unless it has tried to write it.
+  claim (old self).is_own(@known) or (succeeds and @known == contents)
+  claim @unconfirmed is none
+    or @unconfirmed == old @unconfirmed
+    or (@unconfirmed == contents and Snapshot.replace_if_unchanged called)
+  claim if succeeds {
+    Snapshot.replace_if_unchanged(path: target, data: contents) returned _
+  }
+
+  found = read_at_most(target, max(@known.size, @unconfirmed?.size else 0)) catch e {
+    fail if e.reason is :too_large | :is_folder | :not_file { changed() } else { unreadable(e) }
+  }
+
+  if found is some(bytes) {
+    if bytes != @known and found != @unconfirmed { fail changed() }
+    (@known, @unconfirmed) = (bytes, none)
+  } else {
+    make_folder_for(target)
+  }
+
+  // This looks at the file again once the new one is on the disk, just before it takes its place.
+  Snapshot { bytes: found }.replace_if_unchanged(target, contents) catch e {
+    // After any other failure, the file is as it was.
+    if e.reason is :other { @unconfirmed = contents }
+    fail if e.reason is :changed { changed() } else { unwritable(e) }
+  }
+
+  (@known, @unconfirmed) = (contents, none)
 }
 
 // The lock keeps nobody out once its file has been removed, as it is along with its folder.
@@ -67,11 +130,18 @@ fn SaveFile.is_locked(self) -> Bool {
   }
 }
 
-fn take_lock(path: Path) -> io.Lock {
+fn follow(named: Path) -> Path {
+  file_details.resolve_link(named) catch e { fail unwritable(e) }
+}
+
+fn make_folder_for(path: Path) {
   if path.parent() is some(folder) {
     io.make_folders(folder) catch e { fail unwritable(e) }
   }
+}
 
+fn take_lock(path: Path) -> io.Lock {
+  make_folder_for(path)
   io.lock("{path}.lock", 0s) catch e {
     fail if e.reason is :busy {
       Trouble { reason: "another game is using it" }
@@ -83,19 +153,23 @@ fn take_lock(path: Path) -> io.Lock {
 
 // Returns none if there's no such file.
 fn read(path: Path) -> List<u8>? {
-  {
-    found = try io.stat(path)
+  read_at_most(path, system.no_limit) catch e { fail unreadable(e) }
+}
 
-    // Reading a pipe or a device might never end.
-    if found.kind is not :file | :folder { fail io.error(path, :not_file) }
-    io.read(path)
-  } catch e {
-    fail Trouble { reason: "it can't be read ({e.reason})" }
-  }
+fn read_at_most(path: Path, max_bytes: Int) -> List<u8>? {
+  found = try io.stat(path)
+
+  // Reading a pipe or a device might never end.
+  if found.kind is not :file | :folder { fail io.error(path, :not_file) }
+  io.read(path, max_bytes)
 }
 
 fn decode(contents: [u8], seed: Int) -> App {
   save.decode(contents, seed) catch flaw { fail Trouble { reason: "{flaw}" } }
 }
+
+fn changed() -> Trouble { Trouble { reason: "something else has changed it" } }
+
+fn unreadable(e: io.Error) -> Trouble { Trouble { reason: "it can't be read ({e.reason})" } }
 
 fn unwritable(e: io.Error) -> Trouble { Trouble { reason: "it can't be written ({e.reason})" } }
