@@ -49,3 +49,4 @@
 - An earlier save of the same game counts as a change, and so does a folder. So does a file from elsewhere that happens to hold what the game was about to write. What the game's own failed save left doesn't.
 - A file that can't be read during play isn't written over, and the reason is "it can't be read".
 - A save from a later version, with fields that this one doesn't know, is refused.
+- In a refusal or a failed save's line, the file's name is in quotes if it has over 63 bytes, or anything but ASCII letters, digits and `- _ . : /`.

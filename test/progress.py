@@ -2,41 +2,10 @@
 """Runs the built program, PROGRAM, for what a simulated machine can't show: a window that's really
 closed, a real kill and lock, and the speed with 1,000 random levels. src/progress.tests has the rest.
 """
-import fcntl, json, os, pty, select, signal, statistics, struct, termios, time
+import json, os, signal, statistics, time
+from game import Game, start
 
 END_OF_FRAME = "\x1b[?2026l"
-
-
-class Game:
-    def __init__(self):
-        self.pid, self.terminal = pty.fork()
-        if self.pid == 0:
-            fcntl.ioctl(0, termios.TIOCSWINSZ, struct.pack("HHHH", 24, 80, 0, 0))
-            program = os.environ["PROGRAM"]
-            os.execve(program, [program], {"TERM": "xterm", "HOME": os.getcwd()})
-
-    def press(self, keys, expected):
-        """Types the keys, and returns the seconds until the program writes what's expected."""
-        began, output = time.monotonic(), b""
-        os.write(self.terminal, keys.encode())
-        while expected.encode() not in output:
-            assert select.select([self.terminal], [], [], 10)[0], f"no {expected!r} in {output!r}"
-            output += os.read(self.terminal, 65536)
-        return time.monotonic() - began
-
-    def exit_code(self):
-        return os.waitstatus_to_exitcode(os.waitpid(self.pid, 0)[1])
-
-    def close_window(self):
-        os.close(self.terminal)
-        assert self.exit_code() == -signal.SIGHUP
-
-
-def start():
-    game = Game()
-    game.press("", "Levels")
-    return game
-
 
 # Closing the window keeps a hint that's too new to have been saved in the background.
 game = start()
