@@ -2,7 +2,7 @@
 """Checks all that the built program prints when it may not save. Stet's runtime adds lines of its own
 to some denials, which a simulated machine doesn't show.
 """
-import ctypes, os, re
+import ctypes, json, os, re, shutil, tempfile
 from game import Game, start
 
 FOLDER = os.path.abspath(".local/state/same-clips")
@@ -58,3 +58,74 @@ os.chmod(FOLDER, 0o555)
 game.press("h", "not saved")
 expect(game.finish("q"), unsaved(DENIED))
 os.chmod(FOLDER, 0o755)
+
+
+# Each obstacle gets the file that the save's name leads to, and returns a function that clears it.
+def mode_of(place, mode):
+    def obstacle(file):
+        path = place(file)
+        before = os.stat(path).st_mode
+        os.chmod(path, mode)
+        return lambda: os.chmod(path, before)
+
+    return obstacle
+
+
+def in_its_place(make):
+    def obstacle(file):
+        os.rename(file, "aside")
+        make(file)
+
+        def clear():
+            os.rename(file, tempfile.mkdtemp(dir=".") + "/obstacle")
+            os.rename("aside", file)
+
+        return clear
+
+    return obstacle
+
+
+OBSTACLES = {
+    **{f"a folder with mode {mode:o}": mode_of(os.path.dirname, mode) for mode in (0o555, 0o111, 0)},
+    **{f"a file with mode {mode:o}": mode_of(str, mode) for mode in (0o444, 0o200)},
+    "a link into a missing folder": in_its_place(lambda file: os.symlink("gone/save", file)),
+    "a link to itself": in_its_place(lambda file: os.symlink(file, file)),
+    "a folder": in_its_place(os.mkdir),
+    "a pipe": in_its_place(os.mkfifo),
+}
+
+
+def expect_one_line(ending, beginning):
+    code, lines = ending
+    assert code == 1 and len(lines) == 1 and lines[0].startswith(beginning), ending
+
+
+def check(obstacle, is_linked):
+    """Meets the obstacle at the start, on quitting, and for a while during play."""
+    shutil.rmtree(FOLDER)
+    game, file = open_level(), SAVE
+    if is_linked:
+        file = os.path.abspath(tempfile.mkdtemp(dir=".")) + "/kept"
+        os.rename(SAVE, file)
+        os.symlink(file, SAVE)
+
+    clear = obstacle(file)
+    game.press("h", "not saved")
+    expect_one_line(game.finish("q"), f"same-clips: your progress wasn't saved in {SHOWN}: ")
+    expect_one_line(Game(obey_permissions).finish(), f"same-clips: can't use {SHOWN}: ")
+    clear()
+
+    game = open_level()
+    clear = obstacle(file)
+    game.press("h", "not saved")
+    clear()
+    expect(game.finish("hq"), (0, []))
+    with open(file) as save:
+        expect(json.load(save)["campaign"][0]["hints"], 2)
+
+
+# Whatever is in the way, the game prints its one line, or nothing if everything was saved.
+for name, obstacle in OBSTACLES.items():
+    for is_linked in False, True:
+        print(name, "behind a link" if is_linked else "", flush=True)
+        check(obstacle, is_linked)
