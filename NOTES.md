@@ -2,6 +2,7 @@
 
 ## Open questions
 - May starting over shuffle the clips into an order that wins? The ticket only rules out letter order and the cut from just before, but then Enter alone would win level 1 about one time in four, against rule 5. So I kept that rule, and a winning order is never drawn.
+- Is a second line acceptable in two rare denials? Stet's runtime prints its own advice, against rule 16, and has no switch for that. One is a save or lock in a folder such as /tmp that belongs to another user or has a second hard link, and so may have been planted. The other is a half-written save that can't be removed, as after a crash under sudo. I left both, since that line is all that tells the player what to remove.
 
 ## Rules that must always hold
 1. A viewer's belief comes only from the clips that they saw before leaving, and still recall. A clip that they saw and forgot may be their reason for leaving, and for nothing else. What I put before they arrive or after they leave changes nothing.
@@ -19,6 +20,7 @@
 13. Starting over changes only the level that was named, and leaves its clips, letters, viewers and goals as they were.
 14. Every screening adds one to its level's count, short of the largest count that the game can hold.
 15. A game never writes over contents that it didn't read at its start or write itself, unless they arrive at the very instant of a save.
+16. Unless I gave `--no-save`, `q` either leaves my progress in the file and prints nothing, or tells me in one line why it didn't.
 
 ## Other rules
 - The rules page (`?`, in src/rules.stet) says how viewers think, and has to match what they do and src/habits.stet.

@@ -109,6 +109,8 @@ fn SaveFile.write(edit self, target: Path, contents: [u8]) {
     make_folder_for(target)
   }
 
+  check_folder_is_writable(target)
+
   // This looks at the file again once the new one is on the disk, just before it takes its place.
   Snapshot { bytes: found }.replace_if_unchanged(target, contents) catch e {
     // After any other failure, the file is as it was.
@@ -137,6 +139,13 @@ fn follow(named: Path) -> Path {
 fn make_folder_for(path: Path) {
   if path.parent() is some(folder) {
     io.make_folders(folder) catch e { fail unwritable(e) }
+  }
+}
+
+// If a save were left to find this out, Stet's runtime would print a line of its own about it.
+fn check_folder_is_writable(path: Path) {
+  if FileInfo.check_access(path.parent() else ".", :write) is :failed(reason) {
+    fail unwritable(io.error(path, reason))
   }
 }
 
