@@ -304,6 +304,28 @@ test "with no home, there's no place for a save" with scenarios {
   at_home(["HOME="], () => expect_refusal("", "~/.local/state/same-clips/save", "HOME"))
 }
 
+test "a relative XDG_STATE_HOME counts as unset" with scenarios {
+  at_home(["HOME=/home/pat", "XDG_STATE_HOME=rel"], () => {
+    quit(start(), "\ra4\r\r")
+    expect read_file(usual_file) is not none
+      and not main_host().edit_disk(disk => disk.is_folder("rel"))
+    game = start()
+    expect screen(game).contains("1 won")
+    quit(game)
+  })
+}
+
+test "with no home either, the game makes nothing, and gives a true reason" with scenarios {
+  at_home(["XDG_STATE_HOME=rel"], () => {
+    expect_refusal(
+      "",
+      "~/.local/state/same-clips/save",
+      "neither HOME nor XDG_STATE_HOME is an absolute path",
+    )
+    expect main_host().edit_disk(disk => disk.changes_tried) == 0
+  })
+}
+
 test "a file is for one game at a time, by any name, until that game is killed" with scenarios {
   at_home(() => {
     first = start("--save a")
