@@ -326,6 +326,32 @@ test "with no home either, the game makes nothing, and gives a true reason" with
   })
 }
 
+// Returns a setting for `name` that doesn't say where a folder is without the working folder.
+fn any_relative(name: Str) -> Text {
+  "{name}={each("", "rel", ".", "../up", "~/state", " /spaced")}"
+}
+
+test "the settings never make the save's place depend on the working folder" with scenarios {
+  (has_state_home, has_home) = (each(false, true), each(false, true))
+  state_home: Text = if has_state_home {
+    "XDG_STATE_HOME=/state"
+  } else {
+    any_relative("XDG_STATE_HOME")
+  }
+
+  home: Text = if has_home { "HOME=/home/pat" } else { any_relative("HOME") }
+  at_home([state_home, home], () => {
+    if has_state_home or has_home {
+      quit(start())
+      file = if has_state_home { "/state/same-clips/save" } else { usual_file }
+      expect main_host().edit_disk(disk => disk.files.keys()).sorted() == ["{file}", "{file}.lock"]
+    } else {
+      expect_refusal("", "~/.local/state/same-clips/save", "HOME")
+      expect main_host().edit_disk(disk => disk.changes_tried) == 0
+    }
+  })
+}
+
 test "a file is for one game at a time, by any name, until that game is killed" with scenarios {
   at_home(() => {
     first = start("--save a")
