@@ -3,6 +3,7 @@
 ## Open questions
 - May starting over shuffle the clips into an order that wins? The ticket only rules out letter order and the cut from just before, but then Enter alone would win level 1 about one time in four, against rule 5. So I kept that rule, and a winning order is never drawn.
 - Is a second line acceptable in two rare denials? Stet's runtime prints its own advice, against rule 16, and has no switch for that. One is a save or lock in a folder such as /tmp that belongs to another user or has a second hard link, and so may have been planted. The other is a half-written save that can't be removed, as after a crash under sudo. I left both, since that line is all that tells the player what to remove.
+- Should a `HOME` that doesn't begin with `/` count as unset too? The owner only named `XDG_STATE_HOME`, but progress would depend on the starting folder in just the same way. So it does, and with neither the game refuses to start. `--save` reaches a save that was made that way.
 
 ## Rules that must always hold
 1. A viewer's belief comes only from the clips that they saw before leaving, and still recall. A clip that they saw and forgot may be their reason for leaving, and for nothing else. What I put before they arrive or after they leave changes nothing.

@@ -31,7 +31,7 @@ It's best in a terminal of 80 by 24 or more, and a smaller one, down to 30 by 10
 A new level opens in letter order. Starting it over shuffles the clips, but never into letter order, the cut that you just had or an order that wins. Each clip keeps its letter, and the goals and hints stay the same.
 
 ## Where progress is kept
-In `$XDG_STATE_HOME/same-clips/save`, or `~/.local/state/same-clips/save` if that variable is unset or empty. `--save FILE` uses another file, and `--no-save` plays a new game and touches none. A missing file means a new game, and missing folders are made. An empty file beside the save, with `.lock` added to its name, keeps a second game out.
+In `$XDG_STATE_HOME/same-clips/save`, or `~/.local/state/same-clips/save` if that variable is unset or doesn't begin with `/`. `--save FILE` uses another file, whose name may be relative, and `--no-save` plays a new game and touches none. A missing file means a new game, and missing folders are made. An empty file beside the save, with `.lock` added to its name, keeps a second game out.
 
 The game refuses to start, with one line and the exit code 1, if the file can't be read or written, isn't a whole save, breaks the game's rules or is in use, or if there's no home folder to put it in. It leaves such a file as it is.
 

@@ -93,7 +93,10 @@ pub fn main() -> u8 {
 
   path = options.save?.path()
     else save_file.usual_path()
-    else return refuse("~/.local/state/same-clips/save", "neither HOME nor XDG_STATE_HOME is set")
+    else return refuse(
+      "~/.local/state/same-clips/save",
+      "neither HOME nor XDG_STATE_HOME is an absolute path",
+    )
   (file, game) = save_file.open(path, seed) catch e { return refuse(path.display(), e.reason) }
   play(game, file)
 }

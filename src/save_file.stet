@@ -23,8 +23,13 @@ pub data Trouble { reason: LogLine }
 
 // Returns none if the player has no home folder.
 pub fn usual_path() -> Path? {
-  settings.path("XDG_STATE_HOME/same-clips/save")
-    else settings.path("HOME/.local/state/same-clips/save")
+  if_absolute(settings.path("XDG_STATE_HOME/same-clips/save"))
+    else if_absolute(settings.path("HOME/.local/state/same-clips/save"))
+}
+
+// A relative path would lead to another save from each folder that the game is started in.
+fn if_absolute(take path: Path?) -> Path? {
+  if path is some(given) and given.display().starts_with("/") { path } else { none }
 }
 
 // Takes the file for this game, and returns the game that it holds, or a new one if it's missing.

@@ -23,7 +23,8 @@ fn main() {
     rows: 24,
     columns: 80,
     input_permit: exec.any_input(),
-    settings: [exec.EnvVar { name: "XDG_STATE_HOME", value: "." }],  // not the tester's own save
+    // This is an absolute name for the script's own folder, so the tester's save is left alone.
+    settings: [exec.EnvVar { name: "XDG_STATE_HOME", value: "/proc/self/cwd" }],
   }
 
   :started(child) = exec.start(program, options) else panic("it didn't start")
