@@ -1,7 +1,6 @@
 # Notes
 
 ## Open questions
-- May starting over shuffle the clips into an order that wins? The ticket only rules out letter order and the cut from just before, but then Enter alone would win level 1 about one time in four, against rule 5. So I kept that rule, and a winning order is never drawn.
 - Is a second line acceptable in two rare denials? Stet's runtime prints its own advice, against rule 16, and has no switch for that. One is a save or lock in a folder such as /tmp that belongs to another user or has a second hard link, and so may have been planted. The other is a half-written save that can't be removed, as after a crash under sudo. I left both, since that line is all that tells the player what to remove.
 - Should a `HOME` that doesn't begin with `/` count as unset too? The owner only named `XDG_STATE_HOME`, but progress would depend on the starting folder in just the same way. So it does, and with neither the game refuses to start. `--save` reaches a save that was made that way.
 
@@ -40,13 +39,13 @@
 - In a random level, no two viewers have the same goal, and at least two of the goals name somebody. Random levels differ from run to run.
 - "At most one order in 30 wins" is how levels are dealt, and is no reason to refuse a save.
 - The game opens on the list, at the level that the player was last on. Each level has the same clip picked as before, but none is held, and a screening that was playing has ended and counts.
-- Quitting, Ctrl-C, SIGTERM or closing the window loses nothing, and being killed loses at most the last second.
+- Quitting, Ctrl-C, SIGTERM or closing the window loses nothing, unless the last save fails. Being killed loses at most the last second, if the game is running and the disk keeps up. It can lose more after Ctrl-Z, or on a very slow disk.
 - With 1,000 random levels, the game starts within a second, keys feel immediate, and the list's columns line up.
 - If the save on quitting fails, the game says why once the terminal is back. Then `q` exits with 1, even with nothing played, while Ctrl-C and signals end it as they always do.
 - Any key but `y` only cancels a question, though Ctrl-C still stops the game. Picking another level with the mouse cancels it too.
 - After a level is deleted, the pick goes to the one that takes its place, or else the last. On the first twelve, `d` does nothing.
 - The questions and "not saved" can be read down to 30 by 10.
-- A new game's save is written as the game starts. A link is followed, so it shares a lock with the file that it leads to. The `.lock` file stays after the game ends, and means nothing by itself.
+- A new game's save is written as the game starts. A link is followed, so it shares a lock with the file that it leads to, and one into a missing folder is refused. The `.lock` file stays after the game ends, and means nothing by itself.
 - If the save or its folder is removed during play, the next save makes it again, unless another game has taken that file meanwhile. Then this one says "not saved", and the reason is "another game is using it" for as long as that game has the lock.
 - Each save goes where the save's name leads at that moment, even if a link has been made, changed or removed during play. The lock stays beside the file that it led to at the start.
 - An earlier save of the same game counts as a change, and so does a folder. So does a file from elsewhere that happens to hold what the game was about to write. What the game's own failed save left doesn't.

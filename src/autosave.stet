@@ -4,7 +4,7 @@ import ./app { App }
 import ./save_file { SaveFile }
 
 // A key that's held down mustn't write the file 30 times a second, but a kill may lose only a
-// second.
+// second of a running game, on a disk that keeps up.
 const time_between_saves = 200ms
 
 const changed = tasks.Notify.new()
