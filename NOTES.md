@@ -1,7 +1,10 @@
 # Notes
 
 ## Open questions
-- Is a second line acceptable in two rare denials? Stet's runtime prints its own advice, against rule 16, and has no switch for that. One is a save or lock in a folder such as /tmp that belongs to another user or has a second hard link, and so may have been planted. The other is a half-written save that can't be removed, as after a crash under sudo. I left both, since that line is all that tells the player what to remove.
+- Is an extra line acceptable in three rare cases? Stet's runtime prints its own advice, against rule 16, and has no switch for that. None of them writes over anything, and in the first two that line is all that tells the player what to remove.
+  - The save or its lock is in a folder such as /tmp, and belongs to another user or has a second hard link.
+  - A half-written save can't be removed, as after a crash under sudo.
+  - The save's folder is removed, or the save becomes a link, while a save is waiting for the disk. The next try works.
 - Should a `HOME` that doesn't begin with `/` count as unset too? The owner only named `XDG_STATE_HOME`, but progress would depend on the starting folder in just the same way. So it does, and with neither the game refuses to start. `--save` reaches a save that was made that way.
 
 ## Rules that must always hold

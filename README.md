@@ -91,7 +91,7 @@ The compiler also checks that reactions and comments use no clock, chance or out
 ## What's only tested
 - **Keeping progress.** Generated games are saved and read back. The real `main` is run on a simulated machine through quits, signals, kills, power cuts, a failing disk, refused files and games that start together, with a check that the file stays whole and that a refused one isn't changed. test/progress.py runs the built game through a closed window and a kill, and times it with 1,000 random levels. A save from before starting over shuffled the clips is loaded too.
 - **Changes behind the game's back.** Generated runs mix play with other games, backups, links and removals, and expect a save exactly when the file is missing or as the game left it. Examples cover a file that arrives during a slow save, saves that fail halfway, and two games that save together.
-- **What's printed.** test/permissions.py puts folders, files and links that can't be used in the built game's way, and expects its one line, or nothing once saving has recovered. Stet's runtime still adds a line of its own in two rare cases, which NOTES.md has.
+- **What's printed.** test/permissions.py puts folders, files and links that can't be used in the built game's way, and expects its one line, or nothing once saving has recovered. Stet's runtime still adds a line of its own in three rare cases, which NOTES.md has.
 - **Words.** That a habit's description matches what it does, and the wording of beliefs and comments, are tested by examples. So is spelling out an order. Nothing compares the rules page's words with src/habits.stet, so change the two together.
 - **Layout and keys.** That each key makes the right move, that the proved text lands in the right row, the tags, the hints and the thoughts during playback are tested by pressing generated keys and comparing the screen with a plain model, src/model.tests. The tests also win each of the twelve levels from the keyboard. No test looks at colors.
 - **Fitting in 80 by 24.** Every shot, brief and regular viewer is tried, and every shape of comment that a random level can get. That the list of shapes is complete is tested on generated videos.
