@@ -41,7 +41,7 @@ A game saves only where there's no file, or where the file still holds what that
 
 To get saving going again, choose which progress you want:
 - **The running game's.** Move the other file away before you quit. The next change, or `q`, saves the game in its place.
-- **The file's.** Quit, and start the game again. What you played since the last good save is lost.
+- **The file's.** If it's a save, quit, and start the game again. What you played since the last good save is lost.
 
 ## What's proved
 The claims take each habit's meaning from src/habits.stet, which restates the rules page and calls none of the game's code. No index or conversion in the game's own code can fail. The proofs don't rule out a panic inside a library, or in the six places where the game checks for a programmer's mistake.

@@ -15,9 +15,9 @@ import ./autosave { Autosave, Outbox }
 import ./save_file { SaveFile }
 import ./view
 
-// No file is replaced or removed except by `SaveFile.write`, whose claims say when it may be.
+// No file is replaced or removed except by `open` and `keep`, whose claims say when it may be.
 claim never uses files except [files.read, io.make_folders, io.lock, Snapshot.replace_if_unchanged]
-claim never uses Snapshot.replace_if_unchanged except [SaveFile.write]
+claim never uses Snapshot.replace_if_unchanged except [save_file.open, SaveFile.keep]
 
 // A puzzle about reordering video clips, so that each viewer believes what you want.
 data Options {

@@ -39,6 +39,15 @@ pub fn open(named: Path, seed: Int) -> (SaveFile, App) {
     take_lock(target) returned _ and decode(written, _) returned _
   }
 
+  // It only writes a file's own bytes over it, and then only those count as the game's.
+  claim before Snapshot.replace_if_unchanged(expected, _, written) {
+    expected.bytes is none or expected.bytes == written
+  }
+
+  claim if succeeds {
+    result.0.unconfirmed is none and Snapshot.replace_if_unchanged(data: result.0.known) returned _
+  }
+
   // This first look is so that no lock is left beside a file that has nothing to do with the game.
   if read(named) is some(found) { _ = decode(found, seed) }
 
@@ -70,6 +79,17 @@ pub fn SaveFile.keep(edit self, game: App) {
   }
 
   claim fails == @has_failed
+  claim if succeeds { last save.encode returned whole and @known == whole.bytes }
+
+  // It writes over only what's the game's own, and only its own saves come to count as that.
+  claim before Snapshot.replace_if_unchanged(expected, _, _) {
+    expected.bytes is none or (old self).is_own(expected.bytes)
+  }
+
+  claim (old self).is_own(@known) or Snapshot.replace_if_unchanged(data: @known) returned _
+  claim if @unconfirmed is some(bytes) {
+    (old self).is_own(bytes) or Snapshot.replace_if_unchanged(data: bytes) called
+  }
 
   contents = save.encode(game)
   if not @has_failed and @known == contents.bytes and @is_intact() { return }
@@ -90,19 +110,6 @@ spec fn SaveFile.is_own(self, bytes: List<u8>?) -> Bool { bytes == @known or byt
 
 // Writes the file, if it's missing or holds what this game left there.
 fn SaveFile.write(edit self, target: Path, contents: [u8]) {
-  claim before Snapshot.replace_if_unchanged(expected, _, _) {
-    expected.bytes is none or (old self).is_own(expected.bytes)
-  }
-
-  // Nothing comes to count as this game's own unless it has tried to write it.
-  claim (old self).is_own(@known) or (succeeds and @known == contents)
-  claim @unconfirmed is none
-    or @unconfirmed == old @unconfirmed
-    or (@unconfirmed == contents and Snapshot.replace_if_unchanged called)
-  claim if succeeds {
-    Snapshot.replace_if_unchanged(path: target, data: contents) returned _
-  }
-
   found = read_at_most(target, max(@known.size, @unconfirmed?.size else 0)) catch e {
     fail if e.reason is :too_large | :is_folder | :not_file { changed() } else { unreadable(e) }
   }
