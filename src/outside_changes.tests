@@ -115,6 +115,17 @@ test "a restored backup is left alone, and so is a file that's no save" with sce
   })
 }
 
+test "a game that SIGTERM stops leaves a changed file alone, and says so" with scenarios {
+  at_home(() => {
+    game = start("--save mine")
+    write_file("mine", "my notes")
+    game.signal(:term)
+    expect game.wait_for_exit(1m) == 128 + 15  // as a shell reports SIGTERM
+    expect game.stderr() == "same-clips: your progress wasn't saved in mine: {changed}\n"
+    expect read_file("mine") == "my notes"
+  })
+}
+
 test "saving gets going again once the other file is moved away" with scenarios {
   at_home(() => {
     game = start()

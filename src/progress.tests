@@ -273,6 +273,40 @@ test "a file that isn't a whole and fair save is refused, and left alone" with s
   })
 }
 
+test "a save with a field that the game doesn't know is refused" with scenarios {
+  at_home(() => {
+    quit(start())
+    opening = each("\{", `"campaign":[{`)
+    (before, some(after)) =
+      (read_file(usual_file) else "").cut_text(opening) else panic("there's no save")
+    write_file(usual_file, "{before}{opening}\"extra\": 1,{after}")
+    expect_refusal("", usual_file, ": it's cut short, or isn't a save. ")
+  })
+}
+
+test "a refusal puts a name in quotes if it has a space, or over 63 bytes" with scenarios {
+  (name, quote): (Text, Str) = each(("my save", `"`), ("a".repeat(63), ""), ("a".repeat(64), `"`))
+  at_home(() => {
+    write_file(name, "hello")
+    result = run_command("--save \"{name}\"", has_terminal: true)
+    expect result.exit_code == 1 and result.stdout == ""
+    expect result.stderr
+      == "same-clips: can't use {quote}{name}{quote}: it's cut short, or isn't a save. "
+        + "To play without saving, use --no-save.\n"
+  })
+}
+
+test "--help lists the options, --save needs a name, and neither makes a file" with scenarios {
+  at_home(() => {
+    help = run_command("--help", has_terminal: true)
+    expect help.exit_code == 0
+    shows(help.stdout, ["--save FILE", "--no-save"])
+    nameless = run_command("--save", has_terminal: true)
+    expect nameless.exit_code == 2 and nameless.stdout == "" and nameless.stderr.lines().size == 1
+    expect main_host().edit_disk(disk => disk.changes_tried) == 0
+  })
+}
+
 test "--no-save plays a new game, and touches no file" with scenarios {
   at_home(() => {
     write_file(usual_file, "hello")
