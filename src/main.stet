@@ -13,6 +13,7 @@ import extra/term_ui as ui
 import ./app { App }
 import ./autosave { Autosave, Outbox }
 import ./save_file { SaveFile }
+import ./save_place { NoHome }
 import ./view
 
 // No file is replaced or removed except by `open` and `keep`, whose claims say when it may be.
@@ -68,7 +69,7 @@ fn run_view(take game: App) -> (ui.Ending, App) {
 // Returns whether it worked. What's logged is shown once the terminal is back.
 fn save_last(edit file: SaveFile, app: App) -> Bool {
   as_cleanup(() => file.keep(app)) catch e {
-    Log.line("same-clips: your progress wasn't saved in {file.name()}: {e.reason}")
+    Log.line("same-clips: your progress wasn't saved in {file.name()}: {e}")
     return false
   }
 
@@ -92,11 +93,7 @@ pub fn main() -> u8 {
   if options.no_save { return play(App.new(seed), none) }
 
   path = options.save?.path()
-    else save_file.usual_path()
-    else return refuse(
-      "~/.local/state/same-clips/save",
-      "neither HOME nor XDG_STATE_HOME is an absolute path",
-    )
-  (file, game) = save_file.open(path, seed) catch e { return refuse(path.display(), e.reason) }
+    else (save_place.usual_path() catch NoHome(e) { return refuse(e.file, e.reason) })
+  (file, game) = save_file.open(path, seed) catch e { return refuse(path.display(), e.text()) }
   play(game, file)
 }

@@ -2,10 +2,10 @@
 import file_changes { Snapshot }
 import file_details
 import io
-import settings
 import system
 import ./app { App }
 import ./save
+import ./save_trouble { Trouble }
 
 // A save puts a new file at `path`, so the lock is on another file beside it. The lock only keeps
 // out other games, and only while it's there, so each save also looks at what it would replace.
@@ -16,20 +16,6 @@ pub type SaveFile {
   known: List<u8>,                // what this game last read or wrote there
   unconfirmed: List<u8>? = none,  // what a failed save may have left there since
   pub readonly has_failed: Bool = false,
-}
-
-// Why a file can't be used.
-pub data Trouble { reason: LogLine }
-
-// Returns none if the player has no home folder.
-pub fn usual_path() -> Path? {
-  if_absolute(settings.path("XDG_STATE_HOME/same-clips/save"))
-    else if_absolute(settings.path("HOME/.local/state/same-clips/save"))
-}
-
-// A relative path would lead to another save from each folder that the game is started in.
-fn if_absolute(take path: Path?) -> Path? {
-  if path is some(given) and given.display().starts_with("/") { path } else { none }
 }
 
 // Takes the file for this game, and returns the game that it holds, or a new one if it's missing.
@@ -111,11 +97,15 @@ spec fn SaveFile.is_own(self, bytes: List<u8>?) -> Bool { bytes == @known or byt
 // Writes the file, if it's missing or holds what this game left there.
 fn SaveFile.write(edit self, target: Path, contents: [u8]) {
   found = read_at_most(target, max(@known.size, @unconfirmed?.size else 0)) catch e {
-    fail if e.reason is :too_large | :is_folder | :not_file { changed() } else { unreadable(e) }
+    fail if e.reason is :too_large | :is_folder | :not_file {
+      Trouble.changed
+    } else {
+      Trouble.unreadable(e.reason)
+    }
   }
 
   if found is some(bytes) {
-    if bytes != @known and found != @unconfirmed { fail changed() }
+    if bytes != @known and found != @unconfirmed { fail Trouble.changed }
     (@known, @unconfirmed) = (bytes, none)
   } else {
     make_folder_for(target)
@@ -127,7 +117,7 @@ fn SaveFile.write(edit self, target: Path, contents: [u8]) {
   Snapshot { bytes: found }.replace_if_unchanged(target, contents) catch e {
     // After any other failure, the file is as it was.
     if e.reason is :other { @unconfirmed = contents }
-    fail if e.reason is :changed { changed() } else { unwritable(e) }
+    fail if e.reason is :changed { Trouble.changed } else { Trouble.unwritable(e.reason) }
   }
 
   (@known, @unconfirmed) = (contents, none)
@@ -140,41 +130,37 @@ fn SaveFile.is_locked(self) -> Bool {
     io.stat("{@path}.lock") is some(there)
       and (there.device, there.inode) == (held.device, held.inode)
   } catch e {
-    fail unwritable(e)
+    fail Trouble.unwritable(e.reason)
   }
 }
 
 fn follow(named: Path) -> Path {
-  file_details.resolve_link(named) catch e { fail unwritable(e) }
+  file_details.resolve_link(named) catch e { fail Trouble.unwritable(e.reason) }
 }
 
 fn make_folder_for(path: Path) {
   if path.parent() is some(folder) {
-    io.make_folders(folder) catch e { fail unwritable(e) }
+    io.make_folders(folder) catch e { fail Trouble.unwritable(e.reason) }
   }
 }
 
 // If a save were left to find this out, Stet's runtime would print a line of its own about it.
 fn check_folder_is_writable(path: Path) {
   if FileInfo.check_access(path.parent() else ".", :write) is :failed(reason) {
-    fail unwritable(io.error(path, reason))
+    fail Trouble.unwritable(reason)
   }
 }
 
 fn take_lock(path: Path) -> io.Lock {
   make_folder_for(path)
   io.lock("{path}.lock", 0s) catch e {
-    fail if e.reason is :busy {
-      Trouble { reason: "another game is using it" }
-    } else {
-      unwritable(e)
-    }
+    fail if e.reason is :busy { Trouble.in_use } else { Trouble.unwritable(e.reason) }
   }
 }
 
 // Returns none if there's no such file.
 fn read(path: Path) -> List<u8>? {
-  read_at_most(path, system.no_limit) catch e { fail unreadable(e) }
+  read_at_most(path, system.no_limit) catch e { fail Trouble.unreadable(e.reason) }
 }
 
 fn read_at_most(path: Path, max_bytes: Int) -> List<u8>? {
@@ -186,11 +172,5 @@ fn read_at_most(path: Path, max_bytes: Int) -> List<u8>? {
 }
 
 fn decode(contents: [u8], seed: Int) -> App {
-  save.decode(contents, seed) catch flaw { fail Trouble { reason: "{flaw}" } }
+  save.decode(contents, seed) catch flaw { fail Trouble.flawed(flaw) }
 }
-
-fn changed() -> Trouble { Trouble { reason: "something else has changed it" } }
-
-fn unreadable(e: io.Error) -> Trouble { Trouble { reason: "it can't be read ({e.reason})" } }
-
-fn unwritable(e: io.Error) -> Trouble { Trouble { reason: "it can't be written ({e.reason})" } }
