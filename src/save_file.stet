@@ -1,4 +1,6 @@
-// The file that holds the player's progress, and the lock that keeps other games out of it.
+// Reads and writes the file that holds the player's progress.
+part save_lock
+
 import file_changes { Snapshot }
 import file_details
 import io
@@ -7,22 +9,21 @@ import ./app { App }
 import ./save
 import ./save_trouble { Trouble }
 
-// A save puts a new file at `path`, so the lock is on another file beside it. The lock only keeps
-// out other games, and only while it's there, so each save also looks at what it would replace.
+// The lock only keeps out other games, and only while it's there, so each save also looks at what
+// it would replace.
 pub type SaveFile {
-  named: Path,
-  path: Path,  // where `named` led at the start
-  lock: io.Lock,
+  given_path: Path,               // as the player gave it, so it may be a link
+  lock: SaveLock,                 // on the file that `given_path` led to at the start
   known: List<u8>,                // what this game last read or wrote there
   unconfirmed: List<u8>? = none,  // what a failed save may have left there since
   pub readonly has_failed: Bool = false,
 }
 
 // Takes the file for this game, and returns the game that it holds, or a new one if it's missing.
-pub fn open(named: Path, seed: Int) -> (SaveFile, App) {
+pub fn open(given_path: Path, seed: Int) -> (SaveFile, App) {
   // Nothing is written without the lock, or unless it has been accepted as a save.
-  claim before Snapshot.replace_if_unchanged(_, target, written) {
-    take_lock(target) returned _ and decode(written, _) returned _
+  claim before Snapshot.replace_if_unchanged(_, path, written) {
+    take_lock(path) returned _ and decode(written, _) returned _
   }
 
   // It only writes a file's own bytes over it, and then only those count as the game's.
@@ -35,26 +36,25 @@ pub fn open(named: Path, seed: Int) -> (SaveFile, App) {
   }
 
   // This first look is so that no lock is left beside a file that has nothing to do with the game.
-  if read(named) is some(found) { _ = decode(found, seed) }
+  if read(given_path) is some(found) { _ = decode(found, seed) }
 
-  // A link and the file that it leads to have to share a lock.
-  path = follow(named)
-  lock = take_lock(path)
-  contents = read(path) else save.encode(App.new(seed)).into_bytes()
+  destination = follow_link(given_path)
+  lock = take_lock(destination)
+  contents = read(destination) else save.encode(App.new(seed)).into_bytes()
   game = decode(contents, seed)
 
   // Only a save shows that saves work here. It writes the same bytes, in case it fails halfway.
-  var file = SaveFile { named, path, lock, known: contents }
-  file.write(path, contents)
+  var file = SaveFile { given_path, lock, known: contents }
+  file.write(destination, contents)
   (file, game)
 }
 
 // Names the file that a link led to at the start, unless it has stopped leading there.
 pub fn SaveFile.name(self) -> Text {
-  if (io.is_same_file(@named, @path) catch _ { false }) {
-    @path.display()
+  if (io.is_same_file(@given_path, @lock.locked_path) catch _ { false }) {
+    @lock.locked_path.display()
   } else {
-    @named.display()
+    @given_path.display()
   }
 }
 
@@ -81,22 +81,22 @@ pub fn SaveFile.keep(edit self, game: App) {
   if not @has_failed and @known == contents.bytes and @is_intact() { return }
 
   @has_failed = true
-  if not @is_locked() { @lock = take_lock(@path) }
+  @lock.take_again_if_lost()
 
   // The next start goes by the name, so the save goes wherever that leads by now.
-  @write(follow(@named), contents)
+  @write(follow_link(@given_path), contents)
   @has_failed = false
 }
 
 fn SaveFile.is_intact(self) -> Bool {
-  (read_at_most(@named, @known.size) catch _ { none }) == @known
+  (read_at_most(@given_path, @known.size) catch _ { none }) == @known
 }
 
 spec fn SaveFile.is_own(self, bytes: List<u8>?) -> Bool { bytes == @known or bytes == @unconfirmed }
 
 // Writes the file, if it's missing or holds what this game left there.
-fn SaveFile.write(edit self, target: Path, contents: [u8]) {
-  found = read_at_most(target, max(@known.size, @unconfirmed?.size else 0)) catch e {
+fn SaveFile.write(edit self, destination: Path, contents: [u8]) {
+  found = read_at_most(destination, max(@known.size, @unconfirmed?.size else 0)) catch e {
     fail if e.reason is :too_large | :is_folder | :not_file {
       Trouble.changed
     } else {
@@ -108,13 +108,13 @@ fn SaveFile.write(edit self, target: Path, contents: [u8]) {
     if bytes != @known and found != @unconfirmed { fail Trouble.changed }
     (@known, @unconfirmed) = (bytes, none)
   } else {
-    make_folder_for(target)
+    make_folder_for(destination)
   }
 
-  check_folder_is_writable(target)
+  check_folder_is_writable(destination)
 
   // This looks at the file again once the new one is on the disk, just before it takes its place.
-  Snapshot { bytes: found }.replace_if_unchanged(target, contents) catch e {
+  Snapshot { bytes: found }.replace_if_unchanged(destination, contents) catch e {
     // After any other failure, the file is as it was.
     if e.reason is :other { @unconfirmed = contents }
     fail if e.reason is :changed { Trouble.changed } else { Trouble.unwritable(e.reason) }
@@ -123,19 +123,8 @@ fn SaveFile.write(edit self, target: Path, contents: [u8]) {
   (@known, @unconfirmed) = (contents, none)
 }
 
-// The lock keeps nobody out once its file has been removed, as it is along with its folder.
-fn SaveFile.is_locked(self) -> Bool {
-  {
-    held = file_details.metadata_of(@lock.file)
-    io.stat("{@path}.lock") is some(there)
-      and (there.device, there.inode) == (held.device, held.inode)
-  } catch e {
-    fail Trouble.unwritable(e.reason)
-  }
-}
-
-fn follow(named: Path) -> Path {
-  file_details.resolve_link(named) catch e { fail Trouble.unwritable(e.reason) }
+fn follow_link(path: Path) -> Path {
+  file_details.resolve_link(path) catch e { fail Trouble.unwritable(e.reason) }
 }
 
 fn make_folder_for(path: Path) {
@@ -148,13 +137,6 @@ fn make_folder_for(path: Path) {
 fn check_folder_is_writable(path: Path) {
   if FileInfo.check_access(path.parent() else ".", :write) is :failed(reason) {
     fail Trouble.unwritable(reason)
-  }
-}
-
-fn take_lock(path: Path) -> io.Lock {
-  make_folder_for(path)
-  io.lock("{path}.lock", 0s) catch e {
-    fail if e.reason is :busy { Trouble.in_use } else { Trouble.unwritable(e.reason) }
   }
 }
 
