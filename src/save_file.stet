@@ -6,16 +6,16 @@ import file_details
 import io
 import system
 import ./app { App }
+import ./own_contents { OwnContents }
 import ./save
 import ./save_trouble { Trouble }
 
 // The lock only keeps out other games, and only while it's there, so each save also looks at what
 // it would replace.
 pub type SaveFile {
-  given_path: Path,               // as the player gave it, so it may be a link
-  lock: SaveLock,                 // on the file that `given_path` led to at the start
-  known: List<u8>,                // what this game last read or wrote there
-  unconfirmed: List<u8>? = none,  // what a failed save may have left there since
+  given_path: Path,  // as the player gave it, so it may be a link
+  lock: SaveLock,    // on the file that `given_path` led to at the start
+  own: OwnContents,
   pub readonly has_failed: Bool = false,
 }
 
@@ -32,7 +32,8 @@ pub fn open(given_path: Path, seed: Int) -> (SaveFile, App) {
   }
 
   claim if succeeds {
-    result.0.unconfirmed is none and Snapshot.replace_if_unchanged(data: result.0.known) returned _
+    result.0.own.unconfirmed is none
+      and Snapshot.replace_if_unchanged(data: result.0.own.known) returned _
   }
 
   // This first look is so that no lock is left beside a file that has nothing to do with the game.
@@ -44,9 +45,9 @@ pub fn open(given_path: Path, seed: Int) -> (SaveFile, App) {
   game = decode(contents, seed)
 
   // Only a save shows that saves work here. It writes the same bytes, in case it fails halfway.
-  var file = SaveFile { given_path, lock, known: contents }
-  file.write(destination, contents)
-  (file, game)
+  own = OwnContents.only(contents)
+  write(destination, read_own(destination, own), own.known)
+  (SaveFile { given_path, lock, own }, game)
 }
 
 // Names the file that a link led to at the start, unless it has stopped leading there.
@@ -65,62 +66,71 @@ pub fn SaveFile.keep(edit self, game: App) {
   }
 
   claim fails == @has_failed
-  claim if succeeds { last save.encode returned whole and @known == whole.bytes }
+  claim if succeeds {
+    last save.encode returned whole and @own.known == whole.bytes
+  }
 
   // It writes over only what's the game's own, and only its own saves come to count as that.
   claim before Snapshot.replace_if_unchanged(expected, _, _) {
     expected.bytes is none or (old self).is_own(expected.bytes)
   }
 
-  claim (old self).is_own(@known) or Snapshot.replace_if_unchanged(data: @known) returned _
-  claim if @unconfirmed is some(bytes) {
+  claim (old self).is_own(@own.known) or Snapshot.replace_if_unchanged(data: @own.known) returned _
+  claim if @own.unconfirmed is some(bytes) {
     (old self).is_own(bytes) or Snapshot.replace_if_unchanged(data: bytes) called
   }
 
   contents = save.encode(game)
-  if not @has_failed and @known == contents.bytes and @is_intact() { return }
+  if not @has_failed and @already_holds(contents) { return }
 
   @has_failed = true
   @lock.take_again_if_lost()
 
   // The next start goes by the name, so the save goes wherever that leads by now.
-  @write(follow_link(@given_path), contents)
+  destination = follow_link(@given_path)
+  found = read_own(destination, @own)
+  if found.bytes is some(bytes) { @own = OwnContents.only(bytes) }
+  write(destination, found, contents) catch trouble {
+    if trouble is :unconfirmed(_) { @own.allow_unconfirmed(contents.into_bytes()) }
+    fail trouble
+  }
+
+  @own = OwnContents.only(contents.into_bytes())
   @has_failed = false
 }
 
-fn SaveFile.is_intact(self) -> Bool {
-  (read_at_most(@given_path, @known.size) catch _ { none }) == @known
+fn SaveFile.already_holds(self, contents: [u8]) -> Bool {
+  @own.known == contents
+    and (read_at_most(@given_path, contents.size) catch _ { none }) == @own.known
 }
 
-spec fn SaveFile.is_own(self, bytes: List<u8>?) -> Bool { bytes == @known or bytes == @unconfirmed }
+spec fn SaveFile.is_own(self, bytes: List<u8>?) -> Bool {
+  bytes == @own.known or bytes == @own.unconfirmed
+}
 
-// Writes the file, if it's missing or holds what this game left there.
-fn SaveFile.write(edit self, destination: Path, contents: [u8]) {
-  found = read_at_most(destination, max(@known.size, @unconfirmed?.size else 0)) catch e {
-    fail if e.reason is :too_large | :is_folder | :not_file {
-      Trouble.changed
-    } else {
-      Trouble.unreadable(e.reason)
+// Returns what a save would replace, and fails unless that's nothing or the game's own.
+fn read_own(path: Path, own: OwnContents) -> Snapshot {
+  found = read_at_most(path, own.max_size()) catch e {
+    if e.reason is :too_large | :is_folder | :not_file { fail Trouble.changed }
+    fail Trouble.unreadable(e.reason)
+  }
+
+  if found is some(bytes) and not own.has(bytes) { fail Trouble.changed }
+  Snapshot { bytes: found }
+}
+
+// Writes the file, if it's still as it was found once the new contents are on the disk.
+fn write(path: Path, found: Snapshot, contents: [u8]) {
+  if found.bytes is none { make_folder_for(path) }
+  check_folder_is_writable(path)
+  found.replace_if_unchanged(path, contents) catch e {
+    fail match e.reason {
+      :changed => Trouble.changed
+      // After any failure but this one, the file is as it was.
+      :other => Trouble.unconfirmed(e.reason)
+      else => Trouble.unwritable(e.reason)
     }
   }
-
-  if found is some(bytes) {
-    if bytes != @known and found != @unconfirmed { fail Trouble.changed }
-    (@known, @unconfirmed) = (bytes, none)
-  } else {
-    make_folder_for(destination)
-  }
-
-  check_folder_is_writable(destination)
-
-  // This looks at the file again once the new one is on the disk, just before it takes its place.
-  Snapshot { bytes: found }.replace_if_unchanged(destination, contents) catch e {
-    // After any other failure, the file is as it was.
-    if e.reason is :other { @unconfirmed = contents }
-    fail if e.reason is :changed { Trouble.changed } else { Trouble.unwritable(e.reason) }
-  }
-
-  (@known, @unconfirmed) = (contents, none)
 }
 
 fn follow_link(path: Path) -> Path {
