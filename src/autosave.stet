@@ -47,15 +47,30 @@ fn Outbox.report(edit self, has_failed: Bool) {
   tried.wake_all()
 }
 
-// Saves each change until the outbox is closed, or a signal comes. The caller makes the last save.
+// Saves each change until the outbox is closed, or a signal comes. Call `finish` after this.
 pub fn run(edit file: SaveFile) {
   loop {
     _ = changed.wait_until(() => Autosave.is_due() or Autosave.is_closed())
     if Autosave.is_closed() or tasks.is_canceled() { return }
 
     // The player is told why only if the last save fails too.
-    file.keep(Autosave.collect()) catch _ {}
-    Autosave.report(file.has_failed)
+    save_and_report(edit file, Autosave.collect()) catch _ {}
     _ = changed.wait_until(time_between_saves, () => Autosave.is_closed())
   }
+}
+
+// Makes the last save, even if a signal has canceled the game.
+pub fn finish(edit file: SaveFile, game: App) { as_cleanup(() => save_and_report(edit file, game)) }
+
+fn save_and_report(edit file: SaveFile, game: App) {
+  // The outbox hears that a save has failed exactly when it has.
+  claim fails == (SaveFile.keep failed)
+  claim last Autosave.report(has_failed) returned _ and has_failed == fails
+
+  file.keep(game, is_retry: Autosave.has_failed()) catch trouble {
+    Autosave.report(has_failed: true)
+    fail trouble
+  }
+
+  Autosave.report(has_failed: false)
 }

@@ -42,8 +42,15 @@ fn play(game: App, take save_to: SaveFile?) -> u8 {
     )
 
     // Signals are only held off until the screen is left, so the last save comes before that.
-    is_lost = edit file is some(opened) and not save_last(edit opened, last)
-    exit_code(ending, is_lost)
+    if edit file is some(opened) {
+      autosave.finish(edit opened, last) catch trouble {
+        // This is shown once the terminal is back.
+        Log.line("same-clips: your progress wasn't saved in {opened.name()}: {trouble}")
+        return exit_code(ending, is_lost: true)
+      }
+    }
+
+    exit_code(ending, is_lost: false)
   }) catch e {
     return io.report(1, "same-clips: can't use the terminal: {e}")
   }
@@ -64,16 +71,6 @@ fn run_view(take game: App) -> (ui.Ending, App) {
 
   Autosave.close()
   (ending, app)
-}
-
-// Returns whether it worked. What's logged is shown once the terminal is back.
-fn save_last(edit file: SaveFile, app: App) -> Bool {
-  as_cleanup(() => file.keep(app)) catch e {
-    Log.line("same-clips: your progress wasn't saved in {file.name()}: {e}")
-    return false
-  }
-
-  true
 }
 
 fn exit_code(ending: ui.Ending, is_lost: Bool) -> u8 {

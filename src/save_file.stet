@@ -16,7 +16,6 @@ pub type SaveFile {
   given_path: Path,  // as the player gave it, so it may be a link
   lock: SaveLock,    // on the file that `given_path` led to at the start
   own: OwnContents,
-  pub readonly has_failed: Bool = false,
 }
 
 // Takes the file for this game, and returns the game that it holds, or a new one if it's missing.
@@ -59,13 +58,13 @@ pub fn SaveFile.name(self) -> Text {
   }
 }
 
-// Saves the game, unless it's saved already.
-pub fn SaveFile.keep(edit self, game: App) {
+// Saves the game, unless it's saved already. A retry always writes, since a failed save can leave
+// the right bytes in the file without their having reached the disk.
+pub fn SaveFile.keep(edit self, game: App, is_retry: Bool) {
   claim before Snapshot.replace_if_unchanged(_, _, written) {
     last save.encode returned whole and written == whole.bytes
   }
 
-  claim fails == @has_failed
   claim if succeeds {
     last save.encode returned whole and @own.known == whole.bytes
   }
@@ -81,9 +80,8 @@ pub fn SaveFile.keep(edit self, game: App) {
   }
 
   contents = save.encode(game)
-  if not @has_failed and @already_holds(contents) { return }
+  if not is_retry and @already_holds(contents) { return }
 
-  @has_failed = true
   @lock.take_again_if_lost()
 
   // The next start goes by the name, so the save goes wherever that leads by now.
@@ -96,7 +94,6 @@ pub fn SaveFile.keep(edit self, game: App) {
   }
 
   @own = OwnContents.only(contents.into_bytes())
-  @has_failed = false
 }
 
 fn SaveFile.already_holds(self, contents: [u8]) -> Bool {
