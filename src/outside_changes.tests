@@ -4,11 +4,17 @@ import file_details
 import io
 import system
 import server/scenarios { HostProcess, main_host, read_file, set_disk_fault, wait, write_file }
-import ./progress { at_home, press, quit, screen, start, top_line, usual_file }
+import ./machine {
+  at_home, expect_at_the_next_start, overwrite_save, pages_at_the_next_start, press, quit,
+  read_save, start, top_line, usual_folder, usual_path,
+}
 import ./save
 
-const usual_folder: Path = "/home/pat/.local/state/same-clips"
-const usual_path: Path = "{usual_folder}/save"
+const usual_lock: Path = "{usual_path}.lock"
+
+// Where a player moves the save, before linking it back.
+const kept_path: Path = "/home/pat/kept"
+
 const changed = "something else has changed it"
 
 type Mode = Int where 0 <= it <= 0o777
@@ -32,20 +38,14 @@ fn replace_save(contents: Str) {
 }
 
 fn move_save_and_link_it_back() {
-  move_file(usual_path, "/home/pat/kept")
-  link("/home/pat/kept", usual_path)
+  move_file(usual_path, kept_path)
+  link(kept_path, usual_path)
 }
 
 fn is_linked_back() -> Bool {
   main_host().run_function(() => {
-    file_details.resolve_link(usual_path).display() == "/home/pat/kept"
+    file_details.resolve_link(usual_path).display() == kept_path.display()
   })
-}
-
-// Unlike `read_file`, this follows a link.
-fn read_save() -> Text? {
-  main_host()
-    .run_function(() => io.read_text(usual_path) catch io.Error { reason: :missing, .. } { none })
 }
 
 // Wins level 1 and deals level 13 in a game of its own, and returns the save that it leaves.
@@ -59,28 +59,20 @@ fn quit_unsaved(
   reason: Str,
   key: Str = "q",
   code: Int = 1,
-  file: Str = usual_file,
+  file: Path = usual_path,
 ) {
   game.type_text(key)
   expect game.wait_for_exit(1m) == code
-  expect game.stderr() == "same-clips: your progress wasn't saved in {file}: {reason}\n"
+  expect game.stderr() == "same-clips: your progress wasn't saved in {file.display()}: {reason}\n"
 }
 
 fn expect_the_other_games_progress() {
-  game = start()
-  expect screen(game).contains("1 won") and press(game, "\r").contains("Level 13:")
-  quit(game)
-}
-
-fn expect_at_the_next_start(score: Str) {
-  game = start()
-  expect press(game, "\r").contains(score)
-  quit(game)
+  pages = pages_at_the_next_start()
+  expect pages.list.contains("1 won") and pages.level.contains("Level 13:")
 }
 
 test "a game that has lost its lock leaves a newer game's progress alone" with scenarios {
-  removed: Path =
-    each("/home/pat/.local/state/same-clips/save.lock", "/home/pat/.local/state/same-clips")
+  removed = each(usual_lock, usual_folder)
   (key, code) = each(("q", 1), ("\x03", 130))
   at_home(() => {
     older = start()
@@ -92,11 +84,12 @@ test "a game that has lost its lock leaves a newer game's progress alone" with s
   })
 }
 
-test "so does a game whose save was moved and linked back" with scenarios {
+test "a game whose save was moved and linked back leaves a newer game's progress alone"
+    with scenarios {
   at_home(() => {
     older = start()
     move_save_and_link_it_back()
-    newer = play_another_game(each("", "--save /home/pat/kept"))
+    newer = play_another_game(each("", "--save {kept_path.display()}"))
     quit_unsaved(older, changed)
     expect read_save() == newer
     expect_the_other_games_progress()
@@ -109,7 +102,7 @@ test "a restored backup is left alone, and so is a file that's no save" with sce
     remove(usual_path)
     game = start()
     contents: Text = each(backup, "my notes", "")
-    if each(false, true) { replace_save(contents) } else { write_file(usual_file, contents) }
+    if each(false, true) { replace_save(contents) } else { overwrite_save(contents) }
     quit_unsaved(game, changed)
     expect read_save() == contents
   })
@@ -131,7 +124,7 @@ test "saving gets going again once the other file is moved away" with scenarios 
     game = start()
     _ = press(game, "\r")
     wait(1s)
-    write_file(usual_file, "my notes")
+    overwrite_save("my notes")
     _ = press(game, "h")
     wait(900ms)
     expect top_line(game).contains("not saved") and read_save() == "my notes"
@@ -140,7 +133,7 @@ test "saving gets going again once the other file is moved away" with scenarios 
     expect not press(game, "h").contains("not saved")
     quit(game)
     expect game.stderr() == "" and read_file("/home/pat/notes") == "my notes"
-    expect_at_the_next_start("2 hints, 0 screenings")
+    expect_at_the_next_start(["2 hints, 0 screenings"])
   })
 }
 
@@ -157,7 +150,7 @@ test "a copy of the save, or a link to it, is no change" with scenarios {
     quit(game)
     expect not game.terminal_output().contains("not saved") and game.stderr() == ""
     expect is_linked_back()
-    expect_at_the_next_start("3 hints, 0 screenings")
+    expect_at_the_next_start(["3 hints, 0 screenings"])
   })
 }
 
@@ -228,14 +221,14 @@ fn Watched.quit(edit self) {
     expect @game.stderr() == ""
     @expect_saved()
   } else {
-    quit_unsaved(@game, changed, file: if is_linked_back() { "/home/pat/kept" } else { usual_file })
+    quit_unsaved(@game, changed, file: if is_linked_back() { kept_path } else { usual_path })
     expect read_save() == before
   }
 }
 
 fn remove_locks() {
-  remove("{usual_path}.lock")
-  remove("/home/pat/kept.lock")
+  remove(usual_lock)
+  remove("{kept_path}.lock")
 }
 
 fn watch(starts_by_link: Bool, steps: [Step]) {
@@ -271,7 +264,8 @@ test "a game saves exactly when its file is missing, or as the game left it" (
   watch(starts_by_link, steps)
 }
 
-test "that holds for every way of replacing a save or its link" with scenarios {
+test "however its save or link is replaced, a game saves only over its own contents"
+    with scenarios {
   contents: Contents = each(:notes, :earlier(0), :earlier(1))
   watch(each(false, true), [:play, :put(contents, each(How.all)), :play, :remove_folder, :play])
 }
@@ -283,7 +277,7 @@ test "a file that arrives while a save waits for the disk is left alone" with sc
     set_disk_fault(:slow(1s))
     game.type_text("\rh")
     wait(500ms)
-    write_file(usual_file, "my notes")
+    overwrite_save("my notes")
     wait(5s)
     expect top_line(game).contains("not saved")
     quit_unsaved(game, changed)
@@ -305,11 +299,11 @@ test "what the game's own failed saves left is no change" with scenarios {
     set_disk_fault(:ok)
     quit(game, "h")
     expect game.stderr() == ""
-    expect_at_the_next_start("3 hints, 0 screenings")
+    expect_at_the_next_start(["3 hints, 0 screenings"])
   })
 }
 
-test "nor is what a save left when a signal cut it short" with scenarios {
+test "what a save left when a signal cut it short is no change" with scenarios {
   at_home(() => {
     game = start()
     set_disk_fault(:slow(500ms))
@@ -320,11 +314,12 @@ test "nor is what a save left when a signal cut it short" with scenarios {
     game.signal(:term)
     expect game.wait_for_exit(5s) is not none and game.stderr() == ""
     set_disk_fault(:ok)
-    expect_at_the_next_start("2 hints, 0 screenings")
+    expect_at_the_next_start(["2 hints, 0 screenings"])
   })
 }
 
-test "a folder in the save's place is a change, and an unreadable file is left too" with scenarios {
+test "a folder in the save's place is a change, and an unreadable file is left alone"
+    with scenarios {
   at_home(() => {
     game = start()
     _ = press(game, "\r")
@@ -347,8 +342,8 @@ test "a failed save names the file that a link leads to" with scenarios {
     quit(start())
     move_save_and_link_it_back()
     game = start()
-    write_file("/home/pat/kept", "my notes")
-    quit_unsaved(game, changed, file: "/home/pat/kept")
+    write_file(kept_path.display(), "my notes")
+    quit_unsaved(game, changed, file: kept_path)
   })
 }
 
@@ -364,6 +359,6 @@ test "of two games that save to one file together, just one succeeds" with scena
     })
 
     expect codes == (0, 1) or codes == (1, 0)
-    expect_at_the_next_start(if codes.0 == 0 { "1 hint, 0 screenings" } else { "  1 screening" })
+    expect_at_the_next_start([if codes.0 == 0 { "1 hint, 0 screenings" } else { "  1 screening" }])
   })
 }

@@ -1,72 +1,25 @@
-// These tests start the real main again and again, on a simulated machine.
+// Progress comes back after each way of stopping the game, and after a save that fails.
 import file_details
 import io
-import extra/tui
 import server/scenarios {
-  HostProcess, becomes_true, main_host, power_loss, read_file, run_command, start_command,
-  set_disk_fault, wait, write_file,
+  becomes_true, main_host, power_loss, read_file, run_command, start_command, set_disk_fault, wait,
+  write_file,
 }
-import ./main
+import ./machine {
+  Pages, at_home, disk_changes, expect_at_the_next_start, expect_refusal, is_shuffle_of, order_on,
+  overwrite_save, pages_at_the_next_start, press, quit, read_save, screen, shows, start, top_line,
+  usual_path,
+}
 import ./save
-
-pub const usual_file = "/home/pat/.local/state/same-clips/save"
-
-pub fn at_home(settings: [Str] = ["HOME=/home/pat"], scene: fn()) {
-  scenarios.run(main.main, autostart: false, settings: settings, scene)
-}
-
-pub fn screen(game: HostProcess) -> Text {
-  var pane = tui.Pane.new(80, 24, 0)
-  _ = pane.push(game.terminal_output().bytes)
-  pane.frame(0).text()
-}
-
-pub fn start(arguments: Str = "") -> HostProcess {
-  game = start_command(arguments, has_terminal: true)
-  expect becomes_true(1s, () => screen(game).contains("Levels"))
-  game
-}
-
-// Types the keys, and returns the screen a moment later.
-pub fn press(game: HostProcess, keys: Str) -> Text {
-  game.type_text(keys)
-  wait(100ms)
-  screen(game)
-}
-
-pub fn quit(game: HostProcess, keys: Str = "") {
-  game.type_text("{keys}q")
-  expect game.wait_for_exit(1s) == 0
-}
-
-fn shows(text: Str, parts: [Str]) {
-  for part in parts { expect text.contains(part) }
-}
-
-// Returns the letters of the clips on a level's page, from the top down.
-fn order_on(level: Str) -> Text {
-  var order = ""
-  for place in 1..=7 {
-    if level.cut_text(" {place} [").1 is some(rest) { order.add(rest[..1]) }
-  }
-
-  order
-}
-
-fn is_shuffle_of(order: Str, opening: Str) -> Bool {
-  order != opening and order.char_list().sorted() == opening.char_list()
-}
 
 test "a win, a recut and the comments come back" with scenarios {
   at_home(() => {
     quit(start(), "\ra4\r\ra1")
-    game = start()
-    expect screen(game).contains("1 won")
-    level = press(game, "\r")
+    Pages { list, level } = pages_at_the_next_start()
+    expect list.contains("1 won")
     shows(level, ["Level 1:", "1 [A]", "2 [B]", "3 [C]", "4 [D]", "✓ won  1 screening", "✓ Ada"])
     shows(level, ["“The dog ate the cake!", "comments on your last screening, BCDA"])
     expect not level.contains("That's a wrap") and not level.contains("●")
-    quit(game)
   })
 }
 
@@ -75,11 +28,9 @@ test "a screening that was playing has ended, and counts" with scenarios {
     first = start()
     expect press(first, "\ra4\r").contains("► 1 [B]")
     quit(first)
-    game = start()
-    level = press(game, "\r")
+    level = pages_at_the_next_start().level
     shows(level, ["1 [B]", "2 [C]", "3 [D]", "4 [A]", "✓ won  1 screening", "That's a wrap"])
     shows(level, ["“The dog ate the cake!", "[A].”"])
-    quit(game)
   })
 }
 
@@ -115,9 +66,8 @@ test "a level that's started over stays that way" with scenarios {
     expect is_shuffle_of(order_on(fresh), "ABCD")
     quit(second)
 
-    third = start()
-    expect screen(third).contains("0 won") and press(third, "\r") == fresh
-    quit(third)
+    Pages { list, level } = pages_at_the_next_start()
+    expect list.contains("0 won") and level == fresh
   })
 }
 
@@ -175,10 +125,7 @@ test "a shuffle comes back after a quit or a kill" with scenarios {
     expect is_shuffle_of(new_order, "ABCDEFG") and new_order != order
     wait(2s)
     second.signal(:kill)
-
-    third = start()
-    expect order_on(press(third, "\r")) == new_order
-    quit(third)
+    expect order_on(pages_at_the_next_start().level) == new_order
   })
 }
 
@@ -230,37 +177,27 @@ test "Ctrl-C, a signal or the end of the input loses nothing" with scenarios {
     }
 
     expect first.wait_for_exit(1s) is not none
-    game = start()
-    expect press(game, "\r").contains("✓ won  1 hint, 1 screening")
-    quit(game)
+    expect_at_the_next_start(["✓ won  1 hint, 1 screening"])
   })
 }
 
 test "progress goes where it's told, in folders that are made for it" with scenarios {
   (state_home, arguments, file) = each(
     ("XDG_STATE_HOME=/state", "", "/state/same-clips/save"),
-    ("XDG_STATE_HOME=", "", usual_file),
+    ("XDG_STATE_HOME=", "", usual_path.display()),
     ("XDG_STATE_HOME=/state", "--save new/folder/mine", "new/folder/mine"),
   )
   at_home(["HOME=/home/pat", state_home], () => {
     quit(start(arguments), "\ra4\r")
     expect save.decode((read_file(file) else "").bytes, 0).round().has_been_won
-    expect (read_file(usual_file) is none) == (file != usual_file)
+    expect (read_save() is none) == (file != usual_path.display())
   })
-}
-
-fn expect_refusal(arguments: Str, file: Str, reason: Str) {
-  before = main_host().edit_disk(disk => disk.files.get(file).map(contents => copy contents))
-  result = run_command(arguments, has_terminal: true)
-  expect result.exit_code == 1 and result.stdout == "" and result.stderr.lines().size == 1
-  shows(result.stderr, [file, reason, "--no-save"])
-  expect main_host().edit_disk(disk => disk.files.get(file) == before)
 }
 
 test "a file that isn't a whole and fair save is refused, and left alone" with scenarios {
   at_home(() => {
     quit(start(), "\rnnhhe1\r\rb2 ")
-    whole = read_file(usual_file) else panic("there's no save")
+    whole = read_save() else panic("there's no save")
     (contents, reason): (Text, Str) = each(
       ("hello", "isn't a save"),
       ("", "empty"),
@@ -277,10 +214,9 @@ test "a save with a field that the game doesn't know is refused" with scenarios 
   at_home(() => {
     quit(start())
     opening = each("\{", `"campaign":[{`)
-    (before, some(after)) =
-      (read_file(usual_file) else "").cut_text(opening) else panic("there's no save")
-    write_file(usual_file, "{before}{opening}\"extra\": 1,{after}")
-    expect_refusal("", usual_file, ": it's cut short, or isn't a save. ")
+    (before, some(after)) = (read_save() else "").cut_text(opening) else panic("there's no save")
+    overwrite_save("{before}{opening}\"extra\": 1,{after}")
+    expect_refusal("", usual_path.display(), ": it's cut short, or isn't a save. ")
   })
 }
 
@@ -303,20 +239,20 @@ test "--help lists the options, --save needs a name, and neither makes a file" w
     shows(help.stdout, ["--save FILE", "--no-save"])
     nameless = run_command("--save", has_terminal: true)
     expect nameless.exit_code == 2 and nameless.stdout == "" and nameless.stderr.lines().size == 1
-    expect main_host().edit_disk(disk => disk.changes_tried) == 0
+    expect disk_changes() == 0
   })
 }
 
 test "--no-save plays a new game, and touches no file" with scenarios {
   at_home(() => {
-    write_file(usual_file, "hello")
-    expect_refusal("", usual_file, "isn't a save")
-    changes = main_host().edit_disk(disk => disk.changes_tried)
+    overwrite_save("hello")
+    expect_refusal("", usual_path.display(), "isn't a save")
+    changes = disk_changes()
     game = start("--no-save")
     expect screen(game).contains("0 won")
     quit(game, "\ra4\r")
-    expect read_file(usual_file) == "hello"
-    expect main_host().edit_disk(disk => disk.changes_tried) == changes
+    expect read_save() == "hello"
+    expect disk_changes() == changes
     expect run_command("--no-save --save a", has_terminal: true).exit_code == 2
   })
 }
@@ -341,11 +277,8 @@ test "with no home, there's no place for a save" with scenarios {
 test "a relative XDG_STATE_HOME counts as unset" with scenarios {
   at_home(["HOME=/home/pat", "XDG_STATE_HOME=rel"], () => {
     quit(start(), "\ra4\r\r")
-    expect read_file(usual_file) is not none
-      and not main_host().edit_disk(disk => disk.is_folder("rel"))
-    game = start()
-    expect screen(game).contains("1 won")
-    quit(game)
+    expect read_save() is not none and not main_host().edit_disk(disk => disk.is_folder("rel"))
+    expect pages_at_the_next_start().list.contains("1 won")
   })
 }
 
@@ -356,7 +289,7 @@ test "with no home either, the game makes nothing, and gives a true reason" with
       "~/.local/state/same-clips/save",
       "neither HOME nor XDG_STATE_HOME is an absolute path",
     )
-    expect main_host().edit_disk(disk => disk.changes_tried) == 0
+    expect disk_changes() == 0
   })
 }
 
@@ -377,11 +310,11 @@ test "the settings never make the save's place depend on the working folder" wit
   at_home([state_home, home], () => {
     if has_state_home or has_home {
       quit(start())
-      file = if has_state_home { "/state/same-clips/save" } else { usual_file }
+      file = if has_state_home { "/state/same-clips/save" } else { usual_path.display() }
       expect main_host().edit_disk(disk => disk.files.keys()).sorted() == ["{file}", "{file}.lock"]
     } else {
       expect_refusal("", "~/.local/state/same-clips/save", "HOME")
-      expect main_host().edit_disk(disk => disk.changes_tried) == 0
+      expect disk_changes() == 0
     }
   })
 }
@@ -432,8 +365,6 @@ test "a kill loses nothing that's a second old" with scenarios {
   })
 }
 
-pub fn top_line(game: HostProcess) -> Text { screen(game).lines()[0] }
-
 test "a failed save is shown until one works" with scenarios {
   at_home(() => {
     first = start()
@@ -451,11 +382,7 @@ test "a failed save is shown until one works" with scenarios {
     wait(900ms)
     expect not screen(first).contains("not saved")
     first.signal(:kill)
-
-    game = start()
-    level = press(game, "\r")
-    shows(level, ["1 hint, 1 screening", "1 [B]", "2 [A]", "3 [C]", "7 [G]"])
-    quit(game)
+    expect_at_the_next_start(["1 hint, 1 screening", "1 [B]", "2 [A]", "3 [C]", "7 [G]"])
   })
 }
 
@@ -466,9 +393,7 @@ test "a failed save is tried again on quitting" with scenarios {
     expect press(first, "\rh").contains("not saved")
     set_disk_fault(:ok)
     quit(first)
-    game = start()
-    expect press(game, "\r").contains("1 hint")
-    quit(game)
+    expect_at_the_next_start(["1 hint"])
   })
 }
 
@@ -476,11 +401,11 @@ test "if the last save fails, the game says why, and the file keeps the one befo
   (key, code) = each(("q", 1), ("\x03", 130))
   at_home(() => {
     game = start()
-    before = read_file(usual_file)
+    before = read_save()
     set_disk_fault(:full)
     game.type_text("\rh{key}")
-    expect game.wait_for_exit(1s) == code and read_file(usual_file) == before
-    shows(game.stderr(), ["wasn't saved", usual_file, "the disk is full"])
+    expect game.wait_for_exit(1s) == code and read_save() == before
+    shows(game.stderr(), ["wasn't saved", usual_path.display(), "the disk is full"])
   })
 }
 
@@ -513,7 +438,7 @@ test "whatever fails, the file holds a whole save, with all that a clean quit ha
     })
 
     power_loss()
-    saved = save.decode((read_file(usual_file) else "").bytes, 0)
+    saved = save.decode((read_save() else "").bytes, 0)
     expect saved.rounds[0].has_been_won and (code != 0 or saved.rounds[1].hints == 3)
   })
 }
