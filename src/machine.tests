@@ -9,8 +9,13 @@ import ./main
 pub const usual_folder: Path = "/home/pat/.local/state/same-clips"
 pub const usual_path: Path = "{usual_folder}/save"
 
-pub fn at_home(settings: [Str] = ["HOME=/home/pat"], scene: fn()) {
-  scenarios.run(main.main, autostart: false, settings: settings, scene)
+pub fn at_home(variables: [Text] = ["HOME=/home/pat"], scene: fn()) {
+  scenarios.run(
+    main.main,
+    autostart: false,
+    settings: variables.map(variable => variable[..]),
+    scene,
+  )
 }
 
 pub fn start(arguments: Str = "") -> HostProcess {
@@ -30,6 +35,9 @@ pub fn quit(game: HostProcess, keys: Str = "") {
   game.type_text("{keys}q")
   expect game.wait_for_exit(1s) == 0
 }
+
+// These start from level 1, in the list.
+pub fn keys_to_pick_level(number: Int) -> Text { "j".repeat(number - 1) }
 
 pub fn screen(game: HostProcess) -> Text {
   var pane = tui.Pane.new(80, 24, 0)

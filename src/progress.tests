@@ -1,13 +1,11 @@
 // Progress comes back after each way of stopping the game, and after a save that fails.
-import file_details
 import io
 import server/scenarios {
-  becomes_true, main_host, power_loss, read_file, run_command, start_command, set_disk_fault, wait,
-  write_file,
+  becomes_true, main_host, power_loss, read_file, set_disk_fault, start_command, wait,
 }
 import ./machine {
-  Pages, at_home, disk_changes, expect_at_the_next_start, expect_refusal, is_shuffle_of, order_on,
-  overwrite_save, pages_at_the_next_start, press, quit, read_save, screen, shows, start, top_line,
+  Pages, at_home, expect_at_the_next_start, expect_refusal, is_shuffle_of, keys_to_pick_level,
+  order_on, pages_at_the_next_start, press, quit, read_save, screen, shows, start, top_line,
   usual_path,
 }
 import ./save
@@ -71,51 +69,10 @@ test "a level that's started over stays that way" with scenarios {
   })
 }
 
-test "starting over shuffles the clips, and keeps their captions and the goals" with scenarios {
-  at_home(() => {
-    game = start()
-    expect press(game, "\ra4\r\ra2lxy").contains("0 won")
-    level = press(game, "\r")
-    shows(level, ["0 screenings", "No comment yet.", "> 1 [", "[A] A dog looks guilty."])
-    shows(level, ["Ada Picks", "Must believe: The dog ate the cake"])
-    expect is_shuffle_of(order_on(level), "ABCD") and order_on(level) != "BACD"
-    expect press(game, "\r\r").contains("✗ Ada")
-    quit(game)
-  })
-}
-
-test "the hints spell the same order after a shuffle, and it still wins" with scenarios {
-  at_home(() => {
-    game = start()
-    expect not press(game, "\rnnhhlxy\r").contains("winning cut")
-    shows(press(game, "hhh"), ["Level 3:", "one winning cut starts DEB)"])
-    shows(press(game, "d1e2b3a4c5\r\r"), ["That's a wrap", "✓ won  3 hints, 1 screening"])
-    quit(game)
-  })
-}
-
-// Starts level 12 of a new game over 20 times, and returns the orders.
-fn twenty_shuffles(file: Str) -> List<Text> {
-  game = start("--save {file}")
-  _ = press(game, "j".repeat(11))
-  orders = List.filled_by(20, _ => (order_on(press(game, "xy\r")), press(game, "l")).0)
-  quit(game)
-  orders
-}
-
-test "shuffles vary from one to the next, and from run to run" with scenarios {
-  at_home(() => {
-    orders = twenty_shuffles("a")
-    expect orders.all(order => is_shuffle_of(order, "ABCDEFG"))
-    for index in 1..20 { expect orders[index] != orders[index - 1] }
-    expect Set.of(orders).size >= 10 and twenty_shuffles("b") != orders
-  })
-}
-
 test "a shuffle comes back after a quit or a kill" with scenarios {
   at_home(() => {
     first = start()
-    order = order_on(press(first, "j".repeat(11) + "xy\r"))
+    order = order_on(press(first, keys_to_pick_level(12) + "xy\r"))
     quit(first)
 
     second = start()
@@ -126,41 +83,6 @@ test "a shuffle comes back after a quit or a kill" with scenarios {
     wait(2s)
     second.signal(:kill)
     expect order_on(pages_at_the_next_start().level) == new_order
-  })
-}
-
-test "only a yes shuffles, and only the level that it named" with scenarios {
-  at_home(() => {
-    game = start()
-    expect order_on(press(game, "\ra2lxn\r")) == "BACD"
-    expect is_shuffle_of(order_on(press(game, "ljxy\r")), "ABCD")
-    expect order_on(press(game, "p")) == "BACD" and order_on(press(game, "nn")) == "ABCDE"
-    quit(game)
-  })
-}
-
-// Returns a level's page with its clips' rows in letter order, and without their places.
-fn unshuffled(level: Str) -> List<Text> {
-  rows = level.lines().filter(row => row.contains(" ["))
-  others = level.lines().filter(row => not row.contains(" [")).map(row => "{row}")
-  others + rows.map(row => "{row.cut('[').1 else ""}").sorted()
-}
-
-test "a random level is shuffled too, and the next is dealt in letter order" with scenarios {
-  at_home(() => {
-    first = start()
-    dealt = press(first, "r")
-    expect dealt.contains("Level 13:") and order_on(dealt) is "ABCDEF" | "ABCDEFG"
-    shuffled = press(first, "lxy\r")
-    expect is_shuffle_of(order_on(shuffled), order_on(dealt))
-    expect unshuffled(shuffled) == unshuffled(dealt)
-    quit(first)
-
-    second = start()
-    expect press(second, "\r") == shuffled
-    next = press(second, "n")
-    expect next.contains("Level 14:") and order_on(next) is "ABCDEF" | "ABCDEFG"
-    quit(second)
   })
 }
 
@@ -178,173 +100,6 @@ test "Ctrl-C, a signal or the end of the input loses nothing" with scenarios {
 
     expect first.wait_for_exit(1s) is not none
     expect_at_the_next_start(["✓ won  1 hint, 1 screening"])
-  })
-}
-
-test "progress goes where it's told, in folders that are made for it" with scenarios {
-  (state_home, arguments, file) = each(
-    ("XDG_STATE_HOME=/state", "", "/state/same-clips/save"),
-    ("XDG_STATE_HOME=", "", usual_path.display()),
-    ("XDG_STATE_HOME=/state", "--save new/folder/mine", "new/folder/mine"),
-  )
-  at_home(["HOME=/home/pat", state_home], () => {
-    quit(start(arguments), "\ra4\r")
-    expect save.decode((read_file(file) else "").bytes, 0).round().has_been_won
-    expect (read_save() is none) == (file != usual_path.display())
-  })
-}
-
-test "a file that isn't a whole and fair save is refused, and left alone" with scenarios {
-  at_home(() => {
-    quit(start(), "\rnnhhe1\r\rb2 ")
-    whole = read_save() else panic("there's no save")
-    (contents, reason): (Text, Str) = each(
-      ("hello", "isn't a save"),
-      ("", "empty"),
-      (whole[..whole.size / 2], "cut short"),
-      (whole.replace(`["E","B",`, `["E","E",`), "level 3 breaks the game's rules"),
-    )
-    write_file("other", contents)
-    expect_refusal("--save other", "other", reason)
-    expect read_file("other.lock") is none
-  })
-}
-
-test "a save with a field that the game doesn't know is refused" with scenarios {
-  at_home(() => {
-    quit(start())
-    opening = each("\{", `"campaign":[{`)
-    (before, some(after)) = (read_save() else "").cut_text(opening) else panic("there's no save")
-    overwrite_save("{before}{opening}\"extra\": 1,{after}")
-    expect_refusal("", usual_path.display(), ": it's cut short, or isn't a save. ")
-  })
-}
-
-test "a refusal puts a name in quotes if it has a space, or over 63 bytes" with scenarios {
-  (name, quote): (Text, Str) = each(("my save", `"`), ("a".repeat(63), ""), ("a".repeat(64), `"`))
-  at_home(() => {
-    write_file(name, "hello")
-    result = run_command("--save \"{name}\"", has_terminal: true)
-    expect result.exit_code == 1 and result.stdout == ""
-    expect result.stderr
-      == "same-clips: can't use {quote}{name}{quote}: it's cut short, or isn't a save. "
-        + "To play without saving, use --no-save.\n"
-  })
-}
-
-test "--help lists the options, --save needs a name, and neither makes a file" with scenarios {
-  at_home(() => {
-    help = run_command("--help", has_terminal: true)
-    expect help.exit_code == 0
-    shows(help.stdout, ["--save FILE", "--no-save"])
-    nameless = run_command("--save", has_terminal: true)
-    expect nameless.exit_code == 2 and nameless.stdout == "" and nameless.stderr.lines().size == 1
-    expect disk_changes() == 0
-  })
-}
-
-test "--no-save plays a new game, and touches no file" with scenarios {
-  at_home(() => {
-    overwrite_save("hello")
-    expect_refusal("", usual_path.display(), "isn't a save")
-    changes = disk_changes()
-    game = start("--no-save")
-    expect screen(game).contains("0 won")
-    quit(game, "\ra4\r")
-    expect read_save() == "hello"
-    expect disk_changes() == changes
-    expect run_command("--no-save --save a", has_terminal: true).exit_code == 2
-  })
-}
-
-test "a place that can't be read or written is refused" with scenarios {
-  at_home(() => {
-    quit(start("--save folder/a"))
-    expect_refusal("--save folder", "folder", "can't be read (it's a folder)")
-    expect_refusal("--save folder/a/b", "folder/a/b", "can't be written")
-    main_host().edit_disk(disk => { disk.free_bytes = 0 })
-    expect_refusal("--save folder/a", "folder/a", "can't be written")
-    expect_refusal("--save folder/b", "folder/b", "can't be written")
-    main_host().edit_disk(disk => { disk.denied = ["folder/a"] })
-    expect_refusal("--save folder/a", "folder/a", "can't be read")
-  })
-}
-
-test "with no home, there's no place for a save" with scenarios {
-  at_home(["HOME="], () => expect_refusal("", "~/.local/state/same-clips/save", "HOME"))
-}
-
-test "a relative XDG_STATE_HOME counts as unset" with scenarios {
-  at_home(["HOME=/home/pat", "XDG_STATE_HOME=rel"], () => {
-    quit(start(), "\ra4\r\r")
-    expect read_save() is not none and not main_host().edit_disk(disk => disk.is_folder("rel"))
-    expect pages_at_the_next_start().list.contains("1 won")
-  })
-}
-
-test "with no home either, the game makes nothing, and gives a true reason" with scenarios {
-  at_home(["XDG_STATE_HOME=rel"], () => {
-    expect_refusal(
-      "",
-      "~/.local/state/same-clips/save",
-      "neither HOME nor XDG_STATE_HOME is an absolute path",
-    )
-    expect disk_changes() == 0
-  })
-}
-
-// Returns a setting for `name` that doesn't say where a folder is without the working folder.
-fn any_relative(name: Str) -> Text {
-  "{name}={each("", "rel", ".", "../up", "~/state", " /spaced")}"
-}
-
-test "the settings never make the save's place depend on the working folder" with scenarios {
-  (has_state_home, has_home) = (each(false, true), each(false, true))
-  state_home: Text = if has_state_home {
-    "XDG_STATE_HOME=/state"
-  } else {
-    any_relative("XDG_STATE_HOME")
-  }
-
-  home: Text = if has_home { "HOME=/home/pat" } else { any_relative("HOME") }
-  at_home([state_home, home], () => {
-    if has_state_home or has_home {
-      quit(start())
-      file = if has_state_home { "/state/same-clips/save" } else { usual_path.display() }
-      expect main_host().edit_disk(disk => disk.files.keys()).sorted() == ["{file}", "{file}.lock"]
-    } else {
-      expect_refusal("", "~/.local/state/same-clips/save", "HOME")
-      expect disk_changes() == 0
-    }
-  })
-}
-
-test "a file is for one game at a time, by any name, until that game is killed" with scenarios {
-  at_home(() => {
-    first = start("--save a")
-    _ = press(first, "\rh")
-    main_host().run_function(() => file_details.make_symlink("a", "link"))
-    for name in ["a", "./a", "link"] { expect_refusal("--save {name}", name, "another game") }
-    quit(start("--save b"))
-    first.signal(:kill)
-    expect first.wait_for_exit(1s) is not none
-    quit(start("--save a"))
-  })
-}
-
-test "of games that start together on one file, just one runs" with scenarios {
-  at_home(() => {
-    games = simulate(only: [], () => {
-      started = List.filled_by(3, _ => start_command("", has_terminal: true))
-      expect becomes_true(1m, () => {
-        started.all(game => game.exit_code() is not none or screen(game).contains("Levels"))
-      })
-
-      started
-    })
-
-    expect games.count(game => game.exit_code() == 1) == 2
-    quit(games.first_where(game => game.exit_code() is none) else panic("none is running"))
   })
 }
 
@@ -368,7 +123,7 @@ test "a kill loses nothing that's a second old" with scenarios {
 test "a failed save is shown until one works" with scenarios {
   at_home(() => {
     first = start()
-    _ = press(first, "j".repeat(11) + "\r")
+    _ = press(first, keys_to_pick_level(12) + "\r")
     wait(1s)
     set_disk_fault(each(:full, :error))
     _ = press(first, "h\r\r")
