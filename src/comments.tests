@@ -1,4 +1,4 @@
-import ./samples { Shot, video, video_of }
+import ./samples { Sketch, video, video_of }
 import ./viewers { Viewer }
 
 fn Phrase.pointers(self) -> Text { @clips.map(clip => "[{clip.letter}]").join("") }
@@ -46,6 +46,6 @@ test "a comment says why nobody is named" {
     .ends_with("I can't recall a single face.")
 }
 
-test "every video gets a comment" (story: Story, viewer: Viewer, shots: List<Shot>) {
-  expect not write(story, reactions.react(viewer, video_of(shots))).phrases.is_empty()
+test "every video gets a comment" (story: Story, viewer: Viewer, sketches: List<Sketch>) {
+  expect not write(story, reactions.react(viewer, video_of(sketches))).phrases.is_empty()
 }

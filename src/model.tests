@@ -49,18 +49,19 @@ fn watch(viewer: Viewer, shown: [Clip]) -> (List<Clip>, List<Clip>) {
   (seen, [])
 }
 
-data Shot { place: Int, clip: Clip, state: State }
+// A clip that shows the thing.
+data Sighting { place: Int, clip: Clip, state: State }
 data Face { place: Int, clip: Clip, name: Text, looks_guilty: Bool }
 
 fn think(hunch: Hunch, recalled: [Clip]) -> (Belief, List<Reason>) {
-  var shots = List<Shot>(), faces = List<Face>(), change: (Shot, Shot)? = none
+  var shots = List<Sighting>(), faces = List<Face>(), change: (Sighting, Sighting)? = none
   for place, clip in recalled {
     if clip.subject is :face(name, looks_guilty) {
       faces.push(Face { place, clip, name, looks_guilty })
     }
 
     if clip.subject is :thing(state) {
-      shot = Shot { place, clip, state }
+      shot = Sighting { place, clip, state }
       if shots.last() is some(previous) and previous.state != state { change = (previous, shot) }
       shots.push(shot)
     }

@@ -1,6 +1,6 @@
 import ./clips { letters }
 import ./model
-import ./samples { Shot, video, video_of }
+import ./samples { Sketch, video, video_of }
 import ./viewers { Hunch, Patience, Quirk }
 
 test "a viewer who leaves early misses the twist" {
@@ -38,8 +38,8 @@ fn every_viewer() -> List<Viewer> {
   }))
 }
 
-test "every kind of viewer agrees with a plain model" (shots: List<Shot>) {
-  shown = video_of(shots)
+test "every kind of viewer agrees with a plain model" (sketches: List<Sketch>) {
+  shown = video_of(sketches)
   for viewer in every_viewer() {
     reaction = react(viewer, shown)
     expected = model.outcome(viewer, shown)
@@ -51,8 +51,10 @@ test "every kind of viewer agrees with a plain model" (shots: List<Shot>) {
   }
 }
 
-test "the clips given for a belief would convince a like mind by themselves" (shots: List<Shot>) {
-  shown = video_of(shots)
+test "the clips given for a belief would convince a like mind by themselves" (
+  sketches: List<Sketch>,
+) {
+  shown = video_of(sketches)
   for viewer in every_viewer() {
     reaction = react(viewer, shown)
     grounds = reaction.reasons.filter(reason => reason.thought is not :left(_))

@@ -22,14 +22,16 @@ pub fn video(words: Str) -> List<Clip> {
 
 // With so few subjects, generated videos often repeat one.
 pub type Word = whole | ruined | scenery | dog | cat | child
-pub data Shot { word: Word, looks_guilty: Bool, is_dull: Bool }
 
-// Makes a video of as many of the shots as there are letters for.
-pub fn video_of(shots: [Shot]) -> List<Clip> {
-  words = shots.first_items(26).map(shot => {
-    look = if shot.looks_guilty { "!" } else { "" }
-    pace = if shot.is_dull { "~" } else { "" }
-    "{shot.word.name}{look}{pace}"
+// All that a viewer can react to in a clip, for a test to generate.
+pub data Sketch { word: Word, looks_guilty: Bool, is_dull: Bool }
+
+// Makes a video of as many of the sketches as there are letters for.
+pub fn video_of(sketches: [Sketch]) -> List<Clip> {
+  words = sketches.first_items(26).map(sketch => {
+    look = if sketch.looks_guilty { "!" } else { "" }
+    pace = if sketch.is_dull { "~" } else { "" }
+    "{sketch.word.name}{look}{pace}"
   })
 
   video(words.join(" "))
