@@ -1,48 +1,11 @@
-// A Session runs the view with no terminal. One Enter screens the video, and a second skips to the
-// comments.
+import ./campaign
 import ./clips { Clip, letters }
 import ./desk { time_per_clip }
 import ./level { Goal, Level }
 import ./model
-
-type Player { app: App, session: ui.Session, is_unsaved: Bool = false }
-
-fn Player.at_menu(size: (Int, Int) = (80, 24)) -> Player {
-  Player { app: App.new(0), session: ui.Session.new(size) }
-}
-
-// Starts on the first level.
-fn Player.new(size: (Int, Int) = (80, 24)) -> Player {
-  var player = Player.at_menu(size)
-  _ = player.press("\r")
-  player
-}
-
-// Types the keys, and returns the text on the screen.
-fn Player.press(edit self, keys: Str) -> Text {
-  @session.send_keys(keys)
-  is_unsaved = @is_unsaved
-  edit app = @app
-  @session
-    .render((edit provider) => with ui.View = edit provider { show(edit app, is_unsaved) })
-    .text()
-}
-
-fn Player.wait(edit self, time: Duration) -> Text {
-  @session.advance(time)
-  @press("")
-}
-
-fn screen_after(keys: Str) -> Text {
-  var player = Player.new()
-  player.press(keys)
-}
-
-// Returns the keys that put the clips in this order.
-fn keys_for(order: Str) -> Text {
-  var keys = ""
-  for place, letter in order.char_list() { keys.add("{letter}{place + 1}") }
-  keys
+import ./player {
+  Player, any_level, fits, keys_for, keys_to_level, largest_level, levels_to_try, min_columns,
+  min_rows, page_down, screen_after,
 }
 
 test "a level shows its clips, and each viewer's habits and goal" {
@@ -59,11 +22,11 @@ test "arrows, j and k, or a letter and a digit move a clip" {
 
 test "each letter and digit of the largest level works, and none is another key's" {
   (letter, place) = (each(0..7), each(0..7))
-  var player = Player.new()
-  _ = player.press("n".repeat(11) + "{"abcdefg".char_list()[letter]}{place + 1}")
+  var player = Player.on_level(largest_level)
+  _ = player.press("{"abcdefg".char_list()[letter]}{place + 1}")
   round = player.app.round()
   expect round.cut.clips[place] == round.level.clips[letter]
-  expect player.app.current == 11 and player.app.page is :desk and round.hints == 0
+  expect player.app.current == largest_level - 1 and player.app.page is :desk and round.hints == 0
 }
 
 test "a screening brings comments, which stay while the player recuts" {
@@ -74,7 +37,7 @@ test "a screening brings comments, which stay while the player recuts" {
 }
 
 test "the video plays a clip at a time before the comments arrive" {
-  var player = Player.new()
+  var player = Player.on_level(1)
   expect player.press("a4\r").contains("► 1 [B]")
   for _ in 0..2 { _ = player.wait(time_per_clip) }
   expect player.press("").contains("► 3 [D]")
@@ -89,13 +52,13 @@ test "moving a clip ends the playback" {
 }
 
 test "marks show which clips each viewer saw" {
-  rows = screen_after("nnn\r\r").lines().filter(line => line.contains("] The "))
+  rows = screen_after(keys_to_level(4) + "\r\r").lines().filter(line => line.contains("] The "))
   expect rows.any(row => row.contains("4 [D]") and row.trim_end().ends_with("●   ×"))
   expect rows.any(row => row.contains("5 [E]") and row.trim_end().ends_with(" ●"))
 }
 
 test "every level can be won from the keyboard" {
-  var player = Player.new()
+  var player = Player.on_level(1)
   for round in App.new(0).rounds {
     expect not player.press("\r\r").contains("That's a wrap")
     screen = player.press(keys_for(letters(round.level.answer)) + "\r\r")
@@ -105,7 +68,7 @@ test "every level can be won from the keyboard" {
 }
 
 test "every level fits in 80 by 24 without scrolling" {
-  var player = Player.new()
+  var player = Player.on_level(1)
   for round in App.new(0).rounds {
     screen = player.press("\r\r")
     expect screen.contains(round.level.brief) and fits(screen)
@@ -113,21 +76,18 @@ test "every level fits in 80 by 24 without scrolling" {
   }
 }
 
-// Whether there's no scroll bar, and nothing is cut short.
-fn fits(screen: Str) -> Bool { not screen.contains("┃") and not screen.contains("…") }
-
 test "every level still fits when more rows make room for gaps" {
-  var player = Player.new((80, each(25..=29)))
-  for _ in 0..14 {
+  var player = Player.on_level(1, (80, each(25..=29)))
+  for _ in 1..=levels_to_try {
     expect fits(player.press("\r\r"))
     _ = player.press("n")
   }
 }
 
 test "a small terminal scrolls to the last viewer" {
-  var player = Player.new((50, 14))
-  expect not player.press("nnnnnnnnnnn\r\r").contains("Ivy Picks")
-  expect player.press("\x1b[6~\x1b[6~\x1b[6~").contains("Grandpa baked")
+  var player = Player.on_level(largest_level, (50, 14))
+  expect not player.press("\r\r").contains("Ivy Picks")
+  expect player.press(page_down.repeat(3)).contains("Grandpa baked")
 }
 
 test "the menu opens any level, and ticks those that are won" {
@@ -139,7 +99,7 @@ test "the menu opens any level, and ticks those that are won" {
 }
 
 test "the rules fit on a screen, and close to where the player was" {
-  var player = Player.new()
+  var player = Player.on_level(1)
   before = player.press("a3")
   expect player.press("?").contains("How viewers think") and not player.press("").contains("┃")
   expect player.press("a1" + each("?", "\r", "\x1b")) == before
@@ -171,8 +131,9 @@ test "h gives hints, and they're counted" {
 
 test "r in the menu, or n on the last level, deals a new one that can be won" {
   var player = Player.at_menu()
-  expect player.press("r").contains("Level 13: The ")
-  for number in 14..30 {
+  first_random = campaign.level_count + 1
+  expect player.press("r").contains("Level {first_random}: The ")
+  for number in first_random + 1..30 {
     expect player.press("n").contains("Level {number}: The ")
     screen = player.press(keys_for(letters(player.app.round().level.answer)) + "\r\r")
     expect screen.contains("That's a wrap") and fits(screen)
@@ -180,7 +141,7 @@ test "r in the menu, or n on the last level, deals a new one that can be won" {
 }
 
 test "a narrow terminal puts a clip's tags below its caption" {
-  var player = Player.new((44, 24))
+  var player = Player.on_level(1, (44, 24))
   rows = player.press("").lines().map(row => "{row.trim()}")
   expect rows.join("/").contains("> 1 [A] A dog looks guilty./dog, guilty/")
 }
@@ -189,8 +150,7 @@ test "an order gets the same reactions, whatever was screened in between" (
   level: u8,
   detours: List<(u8, u8)>,
 ) {
-  var player = Player.new()
-  _ = player.press("n".repeat(level % 12))
+  var player = Player.on_level(1 + level % campaign.level_count)
   opening = letters(player.app.round().cut.clips)
   first = player.press("\r\r")
   for (clip, place) in detours.first_items(10) {
@@ -257,7 +217,8 @@ fn is_met(goal: Goal, video: [Clip]) -> Bool {
   model.outcome(goal.viewer, video).belief == goal.belief
 }
 
-// Returns what should follow the clip's caption, with single spaces: its tags, and then its marks.
+// Returns what should follow the clip's caption: its tags, padded to 20 columns, and then its
+// marks, which take 4 columns for each viewer. The spaces at both ends are trimmed.
 fn expected_row_end(level: Level, expected: Expected, clip: Clip) -> Text {
   var words: List<Text> = [
     match clip.subject {
@@ -352,14 +313,12 @@ fn Player.follow_model(edit self, steps: [Step], is_shuffled: Bool = false) {
 }
 
 test "the screen agrees with a plain model" (seed: Int, level: u8, steps: List<Step>) {
-  var player = Player { app: App.new(seed), session: ui.Session.new((80, 24)) }
-  _ = player.press("\r" + "n".repeat(level % 14))
+  var player = Player.on_level(any_level(level), seed: seed)
   player.follow_model(steps.first_items(30))
 }
 
 test "each level's screen agrees with the model through a screening, a win and a recut" {
-  var player = Player.new()
-  _ = player.press("n".repeat(each(0..14)))
+  var player = Player.on_level(each(1..=levels_to_try))
   screening: List<Step> = [Step.enter] + List.filled(7, Step.watch_a_clip)
   player.follow_model(
     screening + [:copy_answer] + screening + [:send(0, 2), :look_at_menu, :enter, :enter]
@@ -367,25 +326,21 @@ test "each level's screen agrees with the model through a screening, a win and a
 }
 
 test "a narrow terminal shows each clip's letter" {
-  var player = Player.new((40, 50))
-  screen = player.press("n".repeat(11))
+  var player = Player.on_level(largest_level, (40, 50))
+  screen = player.press("")
   expect "ABCDEFG".char_list().all(letter => screen.contains("[{letter}]"))
 }
 
 test "a narrow terminal shows the hint" {
-  var player = Player.new((40, 24))
+  var player = Player.on_level(1, (40, 24))
   expect player.press("hhh").contains("DBC)")
 }
 
 test "a narrow terminal says whose marks are whose, and what they mean" {
-  var player = Player.new((50, 50))
-  screen = player.press("n".repeat(11) + "hhh\r\r")
+  var player = Player.on_level(largest_level, (50, 50))
+  screen = player.press("hhh\r\r")
   expect screen.contains(each("Gus Max Ivy", "● saw  ○ saw but forgot"))
 }
-
-// The smallest terminal that README.md allows.
-const min_columns = 30
-const min_rows = 10
 
 // With fewer, a word such as "masterpiece" is wider than the room beside three viewers' marks.
 const whole_word_columns = 34
@@ -416,10 +371,9 @@ fn marks_on(screen: Str, level: Level) -> List<Text> {
 }
 
 // Plays a level in two terminals, which are too tall to scroll, and compares them after each step.
-fn expect_same_when_narrow(columns: Columns, level_index: Size, steps: [Step]) {
-  var wide = Player.new((80, tall_rows)), narrow = Player.new((columns, tall_rows))
-  _ = wide.press("n".repeat(level_index))
-  _ = narrow.press("n".repeat(level_index))
+fn expect_same_when_narrow(columns: Columns, level_number: Int, steps: [Step]) {
+  var wide = Player.on_level(level_number, (80, tall_rows))
+  var narrow = Player.on_level(level_number, (columns, tall_rows))
   level = copy wide.app.round().level
   var on_wide = Expected { cut: level.clips }, on_narrow = Expected { cut: level.clips }
   for step in steps {
@@ -440,34 +394,35 @@ test "a narrow terminal shows all that a wide one does" (
   steps: List<Step>,
 ) {
   set_time_limit(120s)
-  expect_same_when_narrow(columns, level % 14, steps.first_items(10))
+  expect_same_when_narrow(columns, any_level(level), steps.first_items(10))
 }
 
 test "a level of over 100 rows loses nothing in the narrowest terminal" {
-  expect_same_when_narrow(min_columns, 10, [:enter, :copy_answer])
+  longest_level = 11
+  expect_same_when_narrow(min_columns, longest_level, [:enter, :copy_answer])
 }
 
 test "the largest level loses nothing at any width, through hints, a win and a recut" {
   steps = List.filled(6, Step.ask_for_hint) + [:copy_answer, :enter, :enter, :send(0, 2)]
-  expect_same_when_narrow(each(min_columns..80), 11, steps)
+  expect_same_when_narrow(each(min_columns..80), largest_level, steps)
 }
 
 test "a short terminal shows the clip that's picked" {
-  var player = Player.new((80, 10))
-  expect player.press("n".repeat(11) + "g").contains("> 7 [G]")
+  var player = Player.on_level(largest_level, (80, 10))
+  expect player.press("g").contains("> 7 [G]")
 }
 
 test "moving a clip after reading the comments shows it move" {
-  var player = Player.new((80, 14))
-  _ = player.press("n".repeat(11) + "\r\r")
-  _ = player.press("\x1b[6~")
+  var player = Player.on_level(largest_level, (80, 14))
+  _ = player.press("\r\r")
+  _ = player.press(page_down)
   expect player.press(" j").contains("↕ 2 [A]")
 }
 
 test "a hint that's asked for after reading the comments is shown" {
-  var player = Player.new((80, 14))
-  _ = player.press("n".repeat(11) + "\r\r")
-  _ = player.press("\x1b[6~")
+  var player = Player.on_level(largest_level, (80, 14))
+  _ = player.press("\r\r")
+  _ = player.press(page_down)
   expect player.press("h").contains("one winning cut starts G)")
 }
 
@@ -495,16 +450,9 @@ table Key   | bytes: Str {
   page_down | "\x1b[6~"
 }
 
-// Returns the start of the picked clip's row.
-fn Player.picked(self) -> Text {
-  cut = @app.round().cut
-  "{if cut.is_holding { "↕" } else { ">" }} {cut.cursor + 1} [{cut.clips[cut.cursor].letter}]"
-}
-
 // Each key has to leave in view the clip that it picks or moves, or the hint that it gives.
 fn expect_effects_in_view(columns: Int, rows: Rows, keys: [Key]) {
-  var player = Player.new((columns, rows))
-  _ = player.press("n".repeat(11))
+  var player = Player.on_level(largest_level, (columns, rows))
   for key in keys {
     is_skip = key is :grab and player.app.round().playhead is not none
     screen = player.press(key.bytes)
@@ -537,15 +485,16 @@ test "the menu always has the picked level in view" {
 
 test "paging down a short terminal shows every row of a level" {
   (columns, rows) = (each(min_columns, 50, 80), each(min_rows..=14))
-  var short = Player.new((columns, rows)), tall = Player.new((columns, tall_rows))
-  keys = "n".repeat(11) + "hh\r\r"
+  var short = Player.on_level(largest_level, (columns, rows))
+  var tall = Player.on_level(largest_level, (columns, tall_rows))
+  keys = "hh\r\r"
   var seen = short.press(keys)
-  for _ in 0..tall_rows { seen.add(short.press("\x1b[6~")) }
+  for _ in 0..tall_rows { seen.add(short.press(page_down)) }
   for row in tall.press(keys).lines() { expect seen.contains(row.trim()) }
 }
 
 test "x and then y starts the picked level over, and no other" {
-  var player = Player.new()
+  var player = Player.on_level(1)
   _ = player.press("a4\r\rn" + "hh" + keys_for("ACBD") + "\r\rl")
   first = copy player.app.rounds[0]
   expect player.press("x").contains("Start level 2 over? y/n")
@@ -560,16 +509,16 @@ test "x and then y starts the picked level over, and no other" {
 }
 
 test "starting over drops the clip that's held, and shows place 1 in a short terminal" {
-  var player = Player.new((80, min_rows))
-  _ = player.press("n".repeat(11) + "\r\rg ")
-  expect player.press("\x1b[6~").contains("Must believe")
+  var player = Player.on_level(largest_level, (80, min_rows))
+  _ = player.press("\r\rg ")
+  expect player.press(page_down).contains("Must believe")
   _ = player.press("l")
   expect player.press("xy\r").contains("> 1 [")
 }
 
 test "a level that's started over agrees with the model through a screening and a win" {
-  var player = Player.new()
-  _ = player.press("n".repeat(each(0..14)) + "ha3\r\rlxy\r")
+  var player = Player.on_level(each(1..=levels_to_try))
+  _ = player.press("ha3\r\rlxy\r")
   player.follow_model(
     [:enter, :enter, :ask_for_hint, :copy_answer, :enter, :enter],
     is_shuffled: true,
@@ -577,7 +526,7 @@ test "a level that's started over agrees with the model through a screening and 
 }
 
 test "any key but y only cancels a question" {
-  var player = Player.new()
+  var player = Player.on_level(1)
   list = player.press("lrhl")
   before = copy player.app.rounds
   expect player.press(each("x", "d")).contains("? y/n")
@@ -587,13 +536,13 @@ test "any key but y only cancels a question" {
 }
 
 test "a pasted y doesn't answer a question" {
-  var player = Player.new()
+  var player = Player.on_level(1)
   list = player.press("a4\r\rl")
   expect player.press("x\x1b[200~y\x1b[201~") == list
 }
 
 test "clicking on another level cancels a question" {
-  var player = Player.new()
+  var player = Player.on_level(1)
   _ = player.press("a4\r\rlrl")
   row = player.press(each("x", "d")).lines().find_where(line => line.contains("Bad dog"))
     else panic("no row")
@@ -621,7 +570,7 @@ test "d and then y deletes a random level, and the pick goes to the next or else
 
 test "d does nothing on the first twelve levels" {
   var player = Player.at_menu()
-  list = player.press("rl" + "k".repeat(each(1..=12)))
+  list = player.press("rl" + "k".repeat(each(1..=campaign.level_count)))
   expect player.press("d") == list and player.press("y") == list
 }
 
@@ -632,7 +581,7 @@ test "the list's key line and the rules page give x and d" {
 
 test "the list's columns line up where the numbers get longer" {
   var player = Player.at_menu()
-  for _ in 12..101 { player.app.deal_level() }
+  for _ in campaign.level_count..101 { player.app.deal_level() }
   rows = player.press("l").lines().filter(row => row.contains(" clips for "))
   expect rows.any(row => row.contains(" 99  ")) and rows.any(row => row.contains(" 101  "))
   expect Set.of(rows.map(row => row.find_bytes(" clips for "))).size == 1
@@ -645,8 +594,12 @@ fn Player.with_long_list(size: (Int, Int)) -> Player {
     app.deal_level()
   }
 
-  rounds = app.rounds[..12] + List.filled(1000, app.rounds[app.current])
-  Player { app: App.resume(rounds, 1011, 0), session: ui.Session.new(size), is_unsaved: true }
+  rounds = app.rounds[..campaign.level_count] + List.filled(1000, app.rounds[app.current])
+  Player {
+    app: App.resume(rounds, rounds.size - 1, 0),
+    session: ui.Session.new(size),
+    is_unsaved: true,
+  }
 }
 
 test "the questions, the warning and the picked level can be read in any terminal" {
