@@ -17,6 +17,11 @@ pub fn any_level(choice: u8) -> Int { 1 + choice % levels_to_try }
 pub const min_columns = 30
 pub const min_rows = 10
 
+pub type Columns = Int where min_columns <= it < 80
+
+// No level has to scroll in a terminal this tall.
+pub const tall_rows = 130
+
 pub const page_down = "\x1b[6~"
 
 pub data Player { app: App, session: ui.Session, is_unsaved: Bool = false }
