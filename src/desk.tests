@@ -47,6 +47,22 @@ test "moving a clip ends the playback" {
     and screen_after("\ra2").contains("> 2 [A]")
 }
 
+test "Space skips to the comments while the video plays, and grabs no clip" {
+  var player = Player.at_menu()
+  expect player.press("j ").contains("Level 2: The little baker")
+  screen = player.press("\r ")
+  expect screen.contains("✗ Ada") and screen.contains("“The child ate the cake!")
+  expect screen.contains("> 1 [A]") and screen.lines()[23].contains("Space grab")
+}
+
+test "going to another level ends the playback, and the screening counts" {
+  var player = Player.at_menu()
+  expect player.press("j\r\r").contains("► 1 [A]")
+  screen = player.press(each("np", "pn"))
+  expect screen.contains("Level 2:") and screen.contains(" 1 screening")
+  expect not screen.contains("►") and screen.contains("“The child ate the cake!")
+}
+
 test "a screening brings comments, which stay while the player recuts" {
   comment = "“The child ate the cake! First cake [B], then crumbs [C]."
   expect screen_after("\r\r").contains(comment) and screen_after("\r\r").contains("✗ Ada")

@@ -22,6 +22,12 @@ test "r in the menu, or n on the last level, deals a new one that can be won" {
   }
 }
 
+test "the list has its opening words from 18 rows up" {
+  (rows, has_words) = each((18, true), (17, false))
+  var player = Player.at_menu((80, rows))
+  expect player.press("").contains("Every clip is true") == has_words
+}
+
 test "the list's key line and the rules page give x and d" {
   expect screen_after("l").lines()[23].contains(each("↑↓ pick", "x start over  d delete", "q quit"))
   expect screen_after("?").contains(each("x starts a level over", "d deletes a random one"))

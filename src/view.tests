@@ -13,6 +13,13 @@ test "no keys break the game, at any size" (choices: List<u8>, columns: u8, rows
   }
 }
 
+test "a wide terminal has the page in its middle, 88 columns wide with its margins" {
+  var player = Player.on_level(1, (120, 30))
+  top = player.press("").lines()[0].trim_end()
+  expect top.starts_with(" ".repeat(17) + "Level 1")
+  expect top.ends_with("0 screenings") and top.char_count() == 103
+}
+
 // The list with a thousand random levels, at the last one. They have the longest title.
 fn Player.with_long_list(size: (Int, Int)) -> Player {
   var app = App.new(0)
