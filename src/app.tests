@@ -1,14 +1,14 @@
-import ./clips { letters }
+import ./clips { spell }
 
 test "a level is as it was left when the player comes back" {
   var app = App.new(0)
   app.move(:send_to(3))
   app.screen()
   app.next_level()
-  expect letters(app.round().cut.clips) == "ABCD" and not app.round().has_been_won
+  expect spell(app.round().cut.clips) == "ABCD" and not app.round().has_been_won
   app.previous_level()
   app.previous_level()
-  expect letters(app.round().cut.clips) == "BCDA" and app.round().has_been_won
+  expect spell(app.round().cut.clips) == "BCDA" and app.round().has_been_won
 }
 
 test "random levels differ from seed to seed, and from one to the next" {

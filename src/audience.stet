@@ -3,7 +3,7 @@ part proofs/audience
 
 import extra/term_ui as ui
 import extra/tui { Run, Style }
-import ./clips { Clip, letters }
+import ./clips { Clip, spell }
 import ./comments { Comment, cited_by, pointed_to }
 import ./habits { follows, recalled_by, sees }
 import ./level { Goal }
@@ -28,12 +28,12 @@ pub fn show(round: Round, gap: Size) {
 fn note(round: Round) -> Text {
   // Comments on some other order than the one shown say which order that was.
   claim if round.screened is some(video) and video != round.cut.clips {
-    result.ends_with(letters(video))
+    result.ends_with(spell(video))
   }
 
   screened = round.screened else return ""
   if round.is_up_to_date() { return " ● saw  ○ saw but forgot  × saw and left" }
-  " comments on your last screening, {letters(screened)}"
+  " comments on your last screening, {spell(screened)}"
 }
 
 fn draw(story: Story, card: Card) {

@@ -1,11 +1,11 @@
-import ./clips { letters }
+import ./clips { spell }
 import ./samples { video }
 
 fn belief(hunch: Hunch, words: Str) -> Belief { conclude(hunch, video(words)).belief }
 
 // Returns the letters of each reason's clips.
 fn cited(hunch: Hunch, words: Str) -> List<Text> {
-  conclude(hunch, video(words)).reasons.map(reason => letters(reason.clips))
+  conclude(hunch, video(words)).reasons.map(reason => spell(reason.clips))
 }
 
 test "the same clips tell of harm or of help, by their order" {

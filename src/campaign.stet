@@ -10,8 +10,8 @@ fn make(title: Str, brief: Str, shots: [Shot], audience: [Regular], order: Str) 
   proved require is_within_limits(shots.size, audience.size)
 
   viewers = audience.map(regular => regular.viewer())
-  Level.of(title, brief, shots[0].story, footage.as_clips(shots), viewers, order)
-    else panic("{title} is won before a clip has moved")
+  Level.of(title, brief, shots[0].story, footage.as_clips(shots), viewers, order.char_list())
+    else panic("{title} has a mistake in its order, or is won before a clip has moved")
 }
 
 pub fn levels() -> List<Level> {

@@ -26,14 +26,17 @@ pub spec fn are_lettered_from_a(clips: [Clip]) -> Bool {
   every place, clip in clips { Int(clip.letter) == 'A' + place }
 }
 
-// Spells out an order, as in "BCDA".
-pub fn letters(clips: [Clip]) -> Text { clips.map(clip => "{clip.letter}").join("") }
+// Says which clip goes in each place of a video, by its letter.
+pub type Order = List<Char>
 
-pub fn letter_list(clips: [Clip]) -> List<Char> { clips.map(clip => clip.letter) }
+pub fn order_of(video: [Clip]) -> Order { video.map(clip => clip.letter) }
 
-// Puts the clips in the order of these letters. Returns none unless that uses each clip once.
-pub fn arrange(clips: [Clip], order: [Char]) -> List<Clip>? {
-  claim if result is some(video) { is_permutation(video, clips) and letter_list(video) == order }
+// Writes a video's order for the player to read, as in "BCDA". The game never reads this back.
+pub fn spell(video: [Clip]) -> Text { video.map(clip => "{clip.letter}").join("") }
+
+// Puts the clips in this order. Returns none unless it has each clip once.
+pub fn arrange(clips: [Clip], order: Order) -> List<Clip>? {
+  claim if result is some(video) { is_permutation(video, clips) and order_of(video) == order }
   claim if is_permutation(order, clips.map(clip => clip.letter)) { result is not none }
 
   var unused = copy clips, video = List<Clip>()
@@ -54,7 +57,7 @@ pub fn arrange(clips: [Clip], order: [Char]) -> List<Clip>? {
 pub proof fn letters_keep_an_order(clips: [Clip], video: [Clip]) {
   require clips.all_distinct(clip => clip.letter), is_permutation(video, clips)
 
-  claim if arrange(clips, letter_list(video)) returns arranged { arranged == video }
+  claim if arrange(clips, order_of(video)) returns arranged { arranged == video }
 }
 
 pub fn every_order(clips: [Clip]) -> List<List<Clip>> {

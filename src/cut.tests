@@ -1,11 +1,11 @@
-import ./clips { letters }
+import ./clips { spell }
 import ./samples { video }
 
 // Returns the order of four clips after these moves, and the place of the cursor.
 fn after(moves: [Move]) -> (Text, Int) {
   var cut = Cut.new(video("dog! whole ruined child"))
   for move in moves { cut.apply(move) }
-  (letters(cut.clips), cut.cursor)
+  (spell(cut.clips), cut.cursor)
 }
 
 test "the cursor moves alone, and stops at the ends" {

@@ -1,6 +1,6 @@
 // Makes up new levels, for when the campaign's have been won.
 import random { Rng }
-import ./clips { arrange, letter_list, letters }
+import ./clips { Order, order_of }
 import ./footage { Shot }
 import ./level { Level }
 import ./regulars { Regular }
@@ -19,7 +19,7 @@ const briefs: List<Text> = [
 ]
 
 // What's saved of a random level. Its goals follow from `answer`, so it can always be won.
-pub data Recipe { brief: Size, shots: List<Shot>, audience: List<Regular>, answer: List<Char> }
+pub data Recipe { brief: Size, shots: List<Shot>, audience: List<Regular>, answer: Order }
 
 // Draws levels until one makes a good puzzle.
 pub fn deal(edit rng: Rng) -> Level {
@@ -43,7 +43,7 @@ fn draw(edit rng: Rng) -> Level? {
   rng.shuffle(edit answer)
   audience = rng.sample(Regular.all, 3).map(regular => regular.viewer())
   brief = briefs[rng.below(briefs.size)]
-  Level.of(title(story), brief, story, opening, audience, letters(answer))
+  Level.of(title(story), brief, story, opening, audience, order_of(answer))
 }
 
 fn title(story: Story) -> Text { "The {story.thing} affair" }
@@ -59,7 +59,7 @@ pub fn recipe_of(level: Level) -> Recipe {
       Regular.all.first_where(regular => regular.called == goal.viewer.name)
         else panic("an unknown viewer")
     }),
-    answer: letter_list(level.answer),
+    answer: order_of(level.answer),
   }
 }
 
@@ -80,9 +80,9 @@ pub fn remake(recipe: Recipe) -> Level? {
 
   if audience.any(regular => audience.count(other => other == regular) > 1) { return none }
   opening = footage.as_clips(shots)
-  order = letters(try arrange(opening, recipe.answer))
   viewers = audience.map(regular => regular.viewer())
-  level = try Level.of(title(story), try briefs.get(recipe.brief), story, opening, viewers, order)
+  level =
+    try Level.of(title(story), try briefs.get(recipe.brief), story, opening, viewers, recipe.answer)
   if is_a_dispute(level) { level } else { none }
 }
 

@@ -1,3 +1,4 @@
+import ./clips { spell }
 import ./round { Round }
 
 fn dealt(seed: Int) -> Level {
@@ -8,7 +9,7 @@ fn dealt(seed: Int) -> Level {
 test "a dealt level can be won, but not as it stands or by luck" {
   level = dealt(each(0..40))
   expect level.is_won_by(level.answer) and not level.is_won_by(level.clips)
-  expect letters(level.answer).char_list().sorted() == letters(level.clips).char_list()
+  expect spell(level.answer).char_list().sorted() == spell(level.clips).char_list()
   odds = level.odds()
   expect odds.winning >= 1 and odds.winning * 30 <= odds.total
 }

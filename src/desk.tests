@@ -1,6 +1,6 @@
 // A level's page and its keys, in a terminal that's large enough for it.
 import ./campaign
-import ./clips { letters }
+import ./clips { spell }
 import ./player {
   Player, fits, keys_for, keys_to_level, largest_level, levels_to_try, screen_after,
 }
@@ -81,7 +81,7 @@ test "an order gets the same reactions, whatever was screened in between" (
   detours: List<(u8, u8)>,
 ) {
   var player = Player.on_level(1 + level % campaign.level_count)
-  opening = letters(player.app.round().cut.clips)
+  opening = spell(player.app.round().cut.clips)
   first = player.press("\r\r")
   for (clip, place) in detours.first_items(10) {
     _ = player.press("{opening.char_list()[clip % opening.size]}{place % opening.size + 1}\r\r")
@@ -95,7 +95,7 @@ test "every level can be won from the keyboard" {
   var player = Player.on_level(1)
   for round in App.new(0).rounds {
     expect not player.press("\r\r").contains("That's a wrap")
-    screen = player.press(keys_for(letters(round.level.answer)) + "\r\r")
+    screen = player.press(keys_for(spell(round.level.answer)) + "\r\r")
     expect screen.contains("That's a wrap") and not screen.contains("✗")
     _ = player.press("n")
   }

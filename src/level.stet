@@ -1,6 +1,6 @@
 // A level: some clips, an audience, and what each viewer has to end up believing.
 import ./beliefs { Belief }
-import ./clips { Clip, are_lettered_from_a }
+import ./clips { Clip, Order, are_lettered_from_a, arrange, order_of }
 import ./habits { follows, recalled_by }
 import ./reactions { react }
 import ./stories { Story }
@@ -39,22 +39,24 @@ pub spec fn meets_all(goals: [Goal], video: [Clip]) -> Bool {
 }
 
 // Nobody writes a level's goals. They're what its audience believes after seeing the clips in
-// `order`, which is spelled as in "BCDA". There's no level if they'd believe the same of `clips`.
+// `order`. Returns none if that doesn't have each clip once, or if they'd believe the same of
+// `clips`.
 pub fn Level.of(
   title: Str,
   brief: Str,
   story: Story,
   clips: [Clip],
   audience: [Viewer],
-  order: Str,
+  order: Order,
 ) -> Level? {
   proved require is_within_limits(clips.size, audience.size), are_lettered_from_a(clips)
   claim if result is some(level) {
-    level.clips == clips and level.goals.map(goal => goal.viewer) == audience
+    level.clips == clips
+      and order_of(level.answer) == order
+      and level.goals.map(goal => goal.viewer) == audience
   }
 
-  answer =
-    clips.sorted_by(clip => order.char_list().find(clip.letter) else panic("a clip has no place"))
+  answer = try arrange(clips, order)
   goals = audience.map(viewer => Goal { viewer, belief: react(viewer, answer).belief })
   if goals.all(goal => goal.is_met_by(clips)) { return none }
   Level { title, brief, story, clips, answer, goals }

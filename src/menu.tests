@@ -1,6 +1,6 @@
 // The list of levels. questions.tests has starting over and deleting.
 import ./campaign
-import ./clips { letters }
+import ./clips { spell }
 import ./player { Player, fits, keys_for, screen_after }
 
 test "the menu opens any level, and ticks those that are won" {
@@ -17,7 +17,7 @@ test "r in the menu, or n on the last level, deals a new one that can be won" {
   expect player.press("r").contains("Level {first_random}: The ")
   for number in first_random + 1..30 {
     expect player.press("n").contains("Level {number}: The ")
-    screen = player.press(keys_for(letters(player.app.round().level.answer)) + "\r\r")
+    screen = player.press(keys_for(spell(player.app.round().level.answer)) + "\r\r")
     expect screen.contains("That's a wrap") and fits(screen)
   }
 }

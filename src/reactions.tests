@@ -1,4 +1,4 @@
-import ./clips { letters }
+import ./clips { spell }
 import ./model
 import ./samples { Sketch, video, video_of }
 import ./viewers { Hunch, Patience, Quirk }
@@ -9,7 +9,7 @@ test "a viewer who leaves early misses the twist" {
   leaver = Viewer { ..stayer, patience: :two_dull_shots }
   expect react(stayer, shown).belief == :made(:whole, "child")
   expect react(leaver, shown).belief == :made(:ruined, "dog")
-  expect react(leaver, shown).reasons.map(reason => letters(reason.clips)) == ["A", "C", "B", "AC"]
+  expect react(leaver, shown).reasons.map(reason => spell(reason.clips)) == ["A", "C", "B", "AC"]
 }
 
 test "a latecomer misses the first clip" {
@@ -29,7 +29,7 @@ test "a forgotten clip can still drive a viewer away" {
   viewer = Viewer { name: "Ann", hunch: :first_face, patience: :two_dull_shots, quirk: :forgetful }
   reaction = react(viewer, video("dog~ whole child ruined~ cat"))
   expect reaction.belief == :made(:ruined, "child")
-  expect reaction.reasons.map(reason => letters(reason.clips)) == ["B", "D", "C", "AD"]
+  expect reaction.reasons.map(reason => spell(reason.clips)) == ["B", "D", "C", "AD"]
 }
 
 fn every_viewer() -> List<Viewer> {
@@ -86,7 +86,7 @@ test blamed_by {
 fn letters_recalled_by(habits: Str) -> Text {
   shown = video("dog~ ruined cat~ whole dog child")
   reaction = react(viewer_who("Picks the last face. {habits}"), shown)
-  letters(shown[reaction.remembers_from..reaction.visit.end])
+  spell(shown[reaction.remembers_from..reaction.visit.end])
 }
 
 test letters_recalled_by {

@@ -1,6 +1,6 @@
 // One level as it's being played.
 import random { Rng }
-import ./clips { Clip, arrange, letter_list }
+import ./clips { Clip, Order, arrange, order_of }
 import ./cut { Cut, Move, obeys }
 import ./level { Level, meets_all }
 import ./reactions { Reaction, react }
@@ -38,11 +38,11 @@ pub type Round {
       and @has_been_won == old @has_been_won
   }
 
-// What's saved of a round. Its orders are lists of the clips' letters.
+// What's saved of a round.
 pub data Progress {
-  cut: List<Char>,
+  cut: Order,
   cursor: Size,
-  screened: List<Char>?,
+  screened: Order?,
   screenings: Int,
   hints: Size,
   has_been_won: Bool,
@@ -71,9 +71,9 @@ pub fn Round.started_over(self, edit rng: Rng) -> Round {
 
 pub fn Round.progress(self) -> Progress {
   Progress {
-    cut: letter_list(@cut.clips),
+    cut: order_of(@cut.clips),
     cursor: @cut.cursor,
-    screened: @screened.map(video => letter_list(video)),
+    screened: @screened.map(video => order_of(video)),
     screenings: @screenings,
     hints: @hints,
     has_been_won: @has_been_won,

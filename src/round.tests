@@ -54,7 +54,7 @@ test "hints spell out a winning order, and then stop" {
   var round = first_round(), hints = List<Text>()
   for _ in 0..5 {
     round.take_hint()
-    hints.push(clips.letters(round.hinted_clips()))
+    hints.push(clips.spell(round.hinted_clips()))
   }
 
   expect hints == ["D", "DB", "DBC", "DBCA", "DBCA"] and round.hints == 4
@@ -64,12 +64,12 @@ test "hints spell out a winning order, and then stop" {
 test "starting over draws every order but letter order, the last cut and those that win" {
   var round = first_round(), rng = random.new(0)
   round.move(:send_to(each(0..4)))
-  drawn = List.filled_by(500, _ => clips.letters(round.started_over(edit rng).cut.clips))
+  drawn = List.filled_by(500, _ => clips.spell(round.started_over(edit rng).cut.clips))
 
   // Ada blames the dog if the cake [B] comes before the crumbs [C], and the child [D] before it.
   winning: List<Text> = ["BCDA", "BDAC", "BDCA", "DABC", "DBAC", "DBCA"]
-  barred = winning + ["ABCD", clips.letters(round.cut.clips)]
-  orders = clips.every_order(round.level.clips).map(order => clips.letters(order))
+  barred = winning + ["ABCD", clips.spell(round.cut.clips)]
+  orders = clips.every_order(round.level.clips).map(order => clips.spell(order))
   expect Set.of(drawn) == Set.of(orders).difference(Set.of(barred))
 }
 

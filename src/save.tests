@@ -1,4 +1,4 @@
-import ./clips { letters }
+import ./clips { spell }
 import ./cut { Move }
 
 type Action =
@@ -111,8 +111,8 @@ test "a save with any one byte changed is refused, or else can be played and sav
     damaged[at] = byte
     game = decode(damaged, 0) catch _ { continue }
     for round in game.rounds {
-      opening = letters(round.level.clips).char_list()
-      expect letters(round.cut.clips).char_list().sorted() == opening
+      opening = spell(round.level.clips).char_list()
+      expect spell(round.cut.clips).char_list().sorted() == opening
       expect round.level.is_won_by(round.level.answer)
     }
 

@@ -1,6 +1,6 @@
 // A plain model of what a level's page shows after each key, and the tests that hold the page to
 // it. What the viewers think comes from model.tests.
-import ./clips { Clip, letters }
+import ./clips { Clip, spell }
 import ./desk { time_per_clip }
 import ./level { Goal, Level }
 import ./model
@@ -35,7 +35,7 @@ pub fn take_step(edit player: Player, step: Step, level: Level, edit expected: E
     }
     :copy_answer => {
       expected.cut = level.answer
-      player.press(keys_for(letters(level.answer)))
+      player.press(keys_for(spell(level.answer)))
     }
     :enter => {
       if played is none {
@@ -101,7 +101,7 @@ fn expect_video(screen: Str, level: Level, expected: Expected) {
   top = rows.find_where(row => row.contains("Your cut")) else panic("no video in {screen}")
   names = level.goals.map(goal => goal.viewer.name).join(" ")
   expect rows[top].contains(names) == (expected.screened == expected.cut)
-  expect rows[top].contains(" {letters(level.answer[..expected.hints])})") == (expected.hints > 0)
+  expect rows[top].contains(" {spell(level.answer[..expected.hints])})") == (expected.hints > 0)
   for place, clip in expected.cut {
     (_, rest) = rows[top + 1 + place].cut_text("{place + 1} [{clip.letter}] {clip.caption}")
     expect rest?.trim() == expected_row_end(level, expected, clip)
@@ -132,7 +132,7 @@ fn expect_viewer(screen: Str, level: Level, expected: Expected, goal: Goal) {
   pointers = said.split('[').list()[1..].map(rest => rest[..1]).join("")
   expect sign == if outcome.belief == goal.belief { "✓ " } else { "✗ " }
   expect said.starts_with("“{belief}") and said.ends_with("”")
-  expect pointers == letters(outcome.reasons.flat_map(reason => reason.clips))
+  expect pointers == spell(outcome.reasons.flat_map(reason => reason.clips))
 }
 
 // Plays the level that's open, and reads the whole screen after each step.
@@ -155,7 +155,7 @@ fn follow_model(edit player: Player, steps: [Step], is_shuffled: Bool = false) {
     expect screen.contains("✓ won") == (has_ended and expected.is_won)
     expect screen.lines()[0].contains(" {expected.screenings} screening")
     if expected.screened is some(video) {
-      expect screen.contains("your last screening, {letters(video)}") == not is_current
+      expect screen.contains("your last screening, {spell(video)}") == not is_current
     }
   }
 }

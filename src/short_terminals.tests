@@ -1,6 +1,6 @@
 // A terminal with too few rows scrolls, and keeps in view what the player is doing.
 import ./app { App }
-import ./clips { letters }
+import ./clips { spell }
 import ./player { Columns, Player, largest_level, min_columns, min_rows, page_down, tall_rows }
 
 test "a small terminal scrolls to the last viewer" {
@@ -66,7 +66,7 @@ fn expect_effects_in_view(columns: Int, rows: Rows, keys: [Key]) {
     round = player.app.round()
     match key {
       :enter | :page_up | :page_down => {}
-      :hint => expect screen.contains("{letters(round.hinted_clips())})")
+      :hint => expect screen.contains("{spell(round.hinted_clips())})")
       else => expect is_skip or screen.contains(player.picked())
     }
   }

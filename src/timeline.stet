@@ -1,7 +1,7 @@
 // The player's video, with a column beside it for how much of it each viewer watched.
 import extra/term_ui as ui
 import extra/tui { Run, Style }
-import ./clips { Clip, letters }
+import ./clips { Clip, spell }
 import ./habits { leaves, sees }
 import ./look { is_pointer_to, run }
 import ./reactions { Reaction }
@@ -100,7 +100,7 @@ fn title(round: Round) -> Text {
   hinted = round.hinted_clips()
   if hinted.is_empty() { return "Your cut" }
   verb = if hinted.size == round.cut.clips.size { "is" } else { "starts" }
-  "Your cut (hint: one winning cut {verb} {letters(hinted)})"
+  "Your cut (hint: one winning cut {verb} {spell(hinted)})"
 }
 
 fn label(sign: Char, place: Size, clip: Clip) -> List<Run> {

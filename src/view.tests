@@ -1,6 +1,6 @@
 // What has to hold across the pages. Each page has its own tests too.
 import ./campaign
-import ./clips { letters }
+import ./clips { spell }
 import ./player { Player, fits, keys_for, min_columns, min_rows }
 
 test "no keys break the game, at any size" (choices: List<u8>, columns: u8, rows: u8) {
@@ -54,7 +54,7 @@ test "the questions, the warning and the picked level can be read in any termina
 test "the warning takes no room from the largest level, or from the list" {
   var player = Player.with_long_list((80, 24))
   expect not player.press("").contains("…")
-  answer = keys_for(letters(player.app.round().level.answer))
+  answer = keys_for(spell(player.app.round().level.answer))
   screen = player.press("\r" + "h".repeat(7) + answer + "\r\r".repeat(100))
   expect fits(screen) and screen.count("”") == 3
   expect screen.lines()[0].contains(each("not saved", "affair", "✓ won  7 hints, 100 screenings"))

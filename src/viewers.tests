@@ -1,11 +1,11 @@
-import ./clips { letters }
+import ./clips { spell }
 import ./samples { video }
 
 // Returns the letters of the clips that such a viewer sees, and whether they leave.
 fn watch(words: Str, patience: Patience, quirk: Quirk = :attentive) -> (Text, Bool) {
   shown = video(words)
   visit = Viewer { name: "Ann", hunch: :last_face, patience, quirk }.visit(shown)
-  (letters(shown[visit.start..visit.end]), visit.has_left)
+  (spell(shown[visit.start..visit.end]), visit.has_left)
 }
 
 test "a patient viewer sits through anything" {
