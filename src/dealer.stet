@@ -2,9 +2,13 @@
 import random { Rng }
 import ./clips { Order, order_of }
 import ./footage { Shot }
-import ./level { Level }
+import ./level { Goal, Level }
 import ./regulars { Regular }
 import ./stories { Story }
+
+const min_shots = 6
+const max_shots = 7
+const audience_size = 3
 
 // A lucky shuffle should win no more often than once in this many tries.
 const min_rarity = 30
@@ -18,32 +22,59 @@ const briefs: List<Text> = [
   "Nothing may be faked. Nothing needs to be.",
 ]
 
-// What's saved of a random level. Its goals follow from `answer`, so it can always be won.
+// The dealer's choices, which are all that's saved of a random level. Its goals follow from
+// `answer`, so it can always be won.
 pub data Recipe { brief: Size, shots: List<Shot>, audience: List<Regular>, answer: Order }
 
-// Draws levels until one makes a good puzzle.
+// No two viewers have the same goal, and at most one has nobody to name.
+spec fn are_in_dispute(goals: [Goal]) -> Bool {
+  goals.all_distinct(goal => goal.belief)
+    and goals.count(goal => goal.belief is :made(_, some(_))) >= goals.size - 1
+}
+
+// Draws recipes until one makes a good puzzle.
 pub fn deal(edit rng: Rng) -> Level {
-  // No two viewers have the same goal, and at least two of the goals name somebody.
-  claim result.goals.all_distinct(goal => goal.belief)
-  claim result.goals.count(goal => goal.belief is :made(_, some(_))) >= 2
+  claim result.goals.size == 3 and are_in_dispute(result.goals)
 
   loop {
-    if draw(edit rng) is some(level) and is_a_dispute(level) and is_hard(level) { return level }
+    if level_from(draw(edit rng)) is some(level) and is_hard(level) { return level }
   }
 }
 
-// Takes six or seven shots of one story, and three viewers, and sees what they make of a shuffle.
-fn draw(edit rng: Rng) -> Level? {
-  claim if result is some(level) { level.goals.size == 3 }
-
+// Takes some shots of one story, an order for them, some viewers and a brief.
+fn draw(edit rng: Rng) -> Recipe {
   story = Story.all[rng.below(Story.all.size)]
-  shots = rng.sample(Shot.all.filter(shot => shot.story == story), rng.between(6, 7))
-  opening = footage.as_clips(shots)
-  var answer = copy opening
+  shots =
+    rng.sample(Shot.all.filter(shot => shot.story == story), rng.between(min_shots, max_shots))
+  var answer = order_of(footage.as_clips(shots))
   rng.shuffle(edit answer)
-  audience = rng.sample(Regular.all, 3).map(regular => regular.viewer())
-  brief = briefs[rng.below(briefs.size)]
-  Level.of(title(story), brief, story, opening, audience, order_of(answer))
+  audience = rng.sample(Regular.all, audience_size)
+  Recipe { brief: rng.below(briefs.size), shots, audience, answer }
+}
+
+// Makes a random level, whether it's being dealt or comes from a save. Returns none if `draw`
+// couldn't have chosen the recipe, or the level starts out won or isn't a dispute. It doesn't ask
+// `is_hard`, since being too easy is no reason to refuse a save.
+pub fn level_from(recipe: Recipe) -> Level? {
+  claim if result is some(level) { level.goals.size == 3 and are_in_dispute(level.goals) }
+
+  Recipe { shots, audience, answer, .. } = recipe
+  if not are_fair_shots(shots) or not is_fair_audience(audience) { return none }
+  story = shots[0].story
+  brief = try briefs.get(recipe.brief)
+  viewers = audience.map(regular => regular.viewer())
+  level = try Level.of(title(story), brief, story, footage.as_clips(shots), viewers, answer)
+  if is_a_dispute(level) { level } else { none }
+}
+
+fn are_fair_shots(shots: [Shot]) -> Bool {
+  min_shots <= shots.size <= max_shots
+    and shots.all(shot => shot.story == shots[0].story and shots.count(other => other == shot) == 1)
+}
+
+fn is_fair_audience(audience: [Regular]) -> Bool {
+  audience.size == audience_size
+    and audience.all(regular => audience.count(other => other == regular) == 1)
 }
 
 fn title(story: Story) -> Text { "The {story.thing} affair" }
@@ -63,35 +94,8 @@ pub fn recipe_of(level: Level) -> Recipe {
   }
 }
 
-// Returns none for a level that `draw` couldn't make, or that isn't a dispute. It doesn't ask
-// `is_hard`, which is how levels are dealt, and no reason to refuse a save.
-pub fn remake(recipe: Recipe) -> Level? {
-  claim if result is some(level) {
-    level.goals.all_distinct(goal => goal.belief)
-      and level.goals.count(goal => goal.belief is :made(_, some(_))) >= 2
-  }
-
-  Recipe { shots, audience, .. } = recipe
-  if not (6 <= shots.size <= 7 and audience.size == 3) { return none }
-  story = shots[0].story
-  if shots.any(shot => shot.story != story or shots.count(other => other == shot) > 1) {
-    return none
-  }
-
-  if audience.any(regular => audience.count(other => other == regular) > 1) { return none }
-  opening = footage.as_clips(shots)
-  viewers = audience.map(regular => regular.viewer())
-  level =
-    try Level.of(title(story), try briefs.get(recipe.brief), story, opening, viewers, recipe.answer)
-  if is_a_dispute(level) { level } else { none }
-}
-
-// No two viewers may agree, and at most one may have nobody to name.
 fn is_a_dispute(level: Level) -> Bool {
-  claim if result { level.goals.all_distinct(goal => goal.belief) }
-  claim if result {
-    level.goals.count(goal => goal.belief is :made(_, some(_))) >= level.goals.size - 1
-  }
+  claim if result { are_in_dispute(level.goals) }
 
   wanted = level.goals.map(goal => goal.belief)
   wanted.all(belief => wanted.count(other => other == belief) == 1)

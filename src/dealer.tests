@@ -38,21 +38,31 @@ test "every brief fits on a line of 80 columns, between the margins" {
   expect each(briefs).char_count() <= 78
 }
 
+test "every recipe that's drawn is one that a save may hold" (seed: Int) {
+  var rng = random.new(seed)
+  recipe = draw(edit rng)
+  expect are_fair_shots(recipe.shots) and is_fair_audience(recipe.audience)
+  expect recipe.brief < briefs.size
+  expect recipe.answer.sorted() == "ABCDEFG".char_list()[..recipe.shots.size]
+}
+
 test "a dealt level is remade from its recipe" (seed: Int) {
   level = dealt(seed)
-  expect remake(recipe_of(level)) == level
+  expect level_from(recipe_of(level)) == level
 }
 
 fn too_easy(edit rng: Rng) -> Level {
-  loop {
-    if draw(edit rng) is some(level) and is_a_dispute(level) and not is_hard(level) { return level }
+  for _ in 0..10_000 {
+    if level_from(draw(edit rng)) is some(level) and not is_hard(level) { return level }
   }
+
+  panic("no easy recipe makes a level")
 }
 
 test "a level that's too easy to be dealt is still remade, and can be started over" {
   var rng = random.new(each(0..20))
   level = too_easy(edit rng)
-  expect remake(recipe_of(level)) == level
+  expect level_from(recipe_of(level)) == level
   expect not level.is_won_by(Round.new(level).started_over(edit rng).cut.clips)
 }
 
@@ -81,7 +91,7 @@ fn kitchen() -> Recipe {
 
 test "a recipe that the dealer couldn't have drawn makes no level" {
   fair = kitchen()
-  expect remake(fair) is not none
+  expect level_from(fair) is not none
   forbidden = each(
     Recipe { ..fair, brief: briefs.size },
     Recipe { ..fair, shots: [], answer: [] },
@@ -95,5 +105,5 @@ test "a recipe that the dealer couldn't have drawn makes no level" {
     Recipe { ..fair, audience: [:gus, :ada, :kit], answer: "EDAFBCG".char_list() },
     Recipe { ..fair, answer: each("GECDAFF", "GECDAF", "ABCDEFG").char_list() },
   )
-  expect remake(forbidden) is none
+  expect level_from(forbidden) is none
 }

@@ -66,7 +66,7 @@ fn resume(saved: Save, seed: Int) -> App {
   var rounds = List<Frozen<Round>>()
   for index, level in levels { add_round(edit rounds, level, saved.campaign[index]) }
   for random in saved.random {
-    add_round(edit rounds, dealer.remake(random.recipe), random.progress)
+    add_round(edit rounds, dealer.level_from(random.recipe), random.progress)
   }
 
   if saved.current >= rounds.size { fail Flaw.missing_level }
