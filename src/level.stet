@@ -18,10 +18,8 @@ pub type Level {
   pub readonly goals: List<Goal>,
 }
   claim is_within_limits(@clips.size, @goals.size)
-  // A letter stands for just one clip, and none is H, which is the key for a hint.
+  // A letter stands for just one clip. With at most seven, none is H, which is the key for a hint.
   claim are_lettered_from_a(@clips)
-  claim @clips.all_distinct(clip => clip.letter)
-    and every clip in @clips { 'A' <= clip.letter <= 'G' }
   // Every level can be won, but not before a clip has moved.
   claim is_permutation(@answer, @clips) and meets_all(@goals, @answer)
   claim not meets_all(@goals, @clips)

@@ -67,7 +67,8 @@ pub proof fn clips_after_leaving_change_nothing(viewer: Viewer, video: [Clip], o
   claim react(viewer, other) == react(viewer, video)
 }
 
-// Any clips that a viewer doesn't see can be swapped for others, whether or not the viewer leaves.
+// Any clips that a viewer doesn't see, such as the one that a latecomer misses, can be swapped for
+// others, whether or not the viewer leaves.
 pub proof fn unseen_clips_change_nothing(viewer: Viewer, video: [Clip], other: [Clip]) {
   require other.size == video.size
   require every place, clip in video { not sees(viewer, video, place) or other[place] == clip }
@@ -78,12 +79,6 @@ pub proof fn unseen_clips_change_nothing(viewer: Viewer, video: [Clip], other: [
   spec visit = viewer.visit(video)
   prove other[visit.start..visit.end] == video[visit.start..visit.end]
   prove viewer.visit(other) == visit
-}
-
-pub proof fn a_latecomer_ignores_the_first_clip(viewer: Viewer, video: [Clip], other: [Clip]) {
-  require viewer.quirk is :late, video.size > 0, other.size > 0, other[1..] == video[1..]
-
-  claim react(viewer, other) == react(viewer, video)
 }
 
 // A forgotten clip can still help to drive a viewer away, and their reason for leaving may point to
@@ -97,6 +92,8 @@ pub proof fn only_recalled_clips_count(viewer: Viewer, video: [Clip], other: [Cl
 }
 
 // For a forgetful viewer who stays to the end, all but the last three clips can be anything.
+// This says more than `only_recalled_clips_count`: it compares all the reasons, with none left out,
+// and it names the last three clips itself, so it doesn't take `recalled_by` on trust.
 pub proof fn forgotten_clips_change_nothing(viewer: Viewer, video: [Clip], other: [Clip]) {
   require viewer.quirk is :forgetful, not leaves(viewer, video), not leaves(viewer, other)
   require other.last_items(3) == video.last_items(3)

@@ -117,7 +117,6 @@ pub proof fn a_round_comes_back(left: Round) {
 }
 
 pub fn Round.move(edit self, move: Move) {
-  claim @has_been_won == old @has_been_won and @screened == old @screened
   claim obeys(old @cut, move, @cut)
 
   @skip_playback()

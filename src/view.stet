@@ -10,7 +10,7 @@ const max_width = 88
 
 // This runs again after every key or timer, so change the state only inside a handler, such as
 // `if ui.is_pressed(…)` or `if ui.every(…)`.
-pub fn show(edit app: App, is_unsaved: Bool = false) {
+pub fn show(edit app: App, is_unsaved: Bool) {
   ui.with_size((columns, rows) => ui.row(height: :fill, () => {
     ui.spacer()
     ui.column(width: :fixed(min(columns, max_width)), padding: (1, 0), () => {
