@@ -22,17 +22,18 @@
 ### Levels
 - A level has four to seven clips and one to three viewers, so that it fits in 80 by 24. Its clips are lettered from A, and an eighth would be H, the hint key.
 - Two dull shots means two in all, and not two in a row. A viewer who recalls only three clips keeps the last three that they saw before leaving.
-- Every level is open from the start, and its clips begin in letter order.
-- Starting over shuffles the clips and picks the one in place 1. The order is never letter order, the cut from just before or one that wins, and it varies from one start over to the next and from run to run.
+- A comment points to the two shots of the change, the faces that fit its writer's habit, and whatever drove them away. If nothing happened, it points to the shots of the thing that they recall, or if there are none, to all that they recall.
+- Every level is open from the start, and its clips begin in letter order. It stays won, and keeps its cut, comments and hints, until it's started over or deleted.
+- Starting over clears the win, the comments, the hints and the count of screenings, shuffles the clips and picks the one in place 1. The order is never letter order, the cut from just before or one that wins, and it varies from one start over to the next and from run to run.
 - Hints and screenings are counted, but cost nothing. Each hint gives one more clip from the start of the order that the goals were taken from.
 - A random level has six or seven different shots of one story, and three different regular viewers. No two of its goals are the same, and at least two name somebody. Random levels differ from run to run.
 - A random level is dealt only if at most one order in 30 wins it, but being easier than that is no reason to refuse a save.
 - After a level is deleted, the pick goes to the one that takes its place, or else the last.
 
 ### The screen
-- Comments stay up while the player recuts, and say which order they were about.
+- Comments, with their ✓ and ✗, stay up while the player recuts, and say which order they were about. The marks of who saw what, and the winning banner, are only shown with the order that was screened.
 - Any key but `y` only cancels a question, though Ctrl-C still stops the game. Picking another level with the mouse cancels it too.
-- In a small terminal, a move scrolls to the picked clip, and a hint scrolls to the hint. A screening doesn't scroll, so the player can watch the clips or the viewers.
+- In a small terminal, the list keeps the picked level in view, a move scrolls to the picked clip, and a hint scrolls to the hint. A screening doesn't scroll, so the player can watch the clips or the viewers.
 - A level opens at its top, so in a small window the picked clip can be out of sight until the next move.
 - Below 34 columns, a long word in a caption can break.
 - The list leaves out its opening words below 18 rows, and a narrow one cuts short each level's viewers.
@@ -43,7 +44,7 @@
 - A `HOME` that doesn't begin with `/` counts as unset, just as such an `XDG_STATE_HOME` does. With neither, the game refuses to start unless it's given `--save` or `--no-save`.
 - A missing file means a new game, whose save and folders are made as it starts. A link is followed, so it shares a lock with the file that it leads to, and one into a missing folder is refused.
 - The lock is an empty file beside the save, with `.lock` added to its name. It stays after the game ends, and means nothing by itself.
-- A save with fields that this version doesn't know is refused.
+- A save is refused if it has fields that this version doesn't know, or progress that no play could lead to, such as a win without a screening that could have won.
 - The game opens on the list, at the level that the player was last on. Each level has the same clip picked as before, but none is held, and a screening that was playing has ended and counts.
 - Quitting, Ctrl-C, SIGTERM or closing the window loses nothing, unless the last save fails. Being killed loses at most the last second, if the game is running and the disk keeps up. It can lose more after Ctrl-Z, or on a very slow disk.
 - If the last save fails, the game says why once the terminal is back. Then `q` exits with 1, even with nothing played. Ctrl-C exits with 130, and a signal ends the game by that signal, whether or not the save worked.
