@@ -152,6 +152,19 @@ test "a failed save is tried again on quitting" with scenarios {
   })
 }
 
+test "a retry has to write, even if the file already holds the game" with scenarios {
+  at_home(() => {
+    game = start()
+    set_disk_fault(:full)
+    expect press(game, "j").contains("not saved")
+    _ = press(game, "k")
+    wait(1s)
+    expect top_line(game).contains("not saved")
+    game.type_text("q")
+    expect game.wait_for_exit(1s) == 1
+  })
+}
+
 test "if the last save fails, the game says why, and the file keeps the one before" with scenarios {
   (key, code) = each(("q", 1), ("\x03", 130))
   at_home(() => {
