@@ -94,6 +94,7 @@ pub fn recipe_of(level: Level) -> Recipe {
   }
 }
 
+// The check that runs. Its claim holds it to `are_in_dispute`, so it has to stay apart from that.
 fn is_a_dispute(level: Level) -> Bool {
   claim if result { are_in_dispute(level.goals) }
 

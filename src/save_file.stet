@@ -87,6 +87,8 @@ pub fn SaveFile.keep(edit self, game: App, is_retry: Bool) {
   // The next start goes by the name, so the save goes wherever that leads by now.
   destination = follow_link(@given_path)
   found = read_own(destination, @own)
+
+  // What's there now settles whether a failed save got through.
   if found.bytes is some(bytes) { @own = OwnContents.only(bytes) }
   write(destination, found, contents) catch trouble {
     if trouble is :unconfirmed(_) { @own.allow_unconfirmed(contents.into_bytes()) }
